@@ -1,0 +1,122 @@
+// A game's economy: its items, its actions, and the perks that change what those cost and yield.
+//
+// Items, actions and perks are referred to by their positions in the Game's lists. A *build* is a
+// list of the perks that a player has taken.
+import big { Integer }
+
+pub data Game { items: List<Text>, actions: List<Action>, perks: List<Perk> }
+
+pub data Perk {
+  name: Text,
+  rivals: List<Size>,  // the perks that it excludes
+}
+
+// A recipe, a trade with a vendor or a salvage rule.
+pub data Action {
+  name: Text,
+  costs: List<Amount>,
+  yields: List<Amount>,
+  tools: List<Amount>,  // needed on top of the costs, but not used up
+}
+
+// How many of one item an action costs, yields or needs.
+pub data Amount {
+  item: Size,
+  base: Integer,
+  changes: List<Change> = [],
+  rounding: Rounding = :down,
+}
+
+// What a perk adds to an amount, in millionths of an item.
+pub data Change { perk: Size, millionths: Integer }
+
+pub const million = 1_000_000
+
+// To round is to add `bias` millionths and then drop the fraction.
+pub table Rounding | bias: Int {
+  down             | 0
+  nearest          | 500_000
+  up               | 999_999
+}
+
+pub spec fn Game.is_legal(self, build: [Size]) -> Bool {
+  every perk in build {
+    perk < @perks.size and every rival in @perks[perk].rivals { not build.has(rival) }
+  }
+}
+
+// The whole number of items that an amount comes to, once this many millionths are added to it.
+pub spec fn Amount.exact_plus(self, millionths: Int) -> Int {
+  max(0, (@base.value() * million + millionths + @rounding.bias).floor_div(million))
+}
+
+pub spec fn Amount.exact(self, build: [Size]) -> Int {
+  @exact_plus(@changes.sum(change => if build.has(change.perk) {
+    change.millionths.value()
+  } else {
+    0
+  }))
+}
+
+pub spec fn exact_total(amounts: [Amount], item: Int, build: [Size]) -> Int {
+  amounts.sum(amount => if amount.item == item { amount.exact(build) } else { 0 })
+}
+
+// How many of the item a player has to hold to take the action.
+pub spec fn Action.exact_need(self, item: Int, build: [Size]) -> Int {
+  exact_total(@costs, item, build) + exact_total(@tools, item, build)
+}
+
+// How many more of the item a player holds after taking the action.
+pub spec fn Action.exact_gain(self, item: Int, build: [Size]) -> Int {
+  exact_total(@yields, item, build) - exact_total(@costs, item, build)
+}
+
+// Returns true if a player may have all of these perks at once.
+pub fn Game.allows(self, build: [Size]) -> Bool {
+  claim result == @is_legal(build)
+
+  build.all(perk => perk < @perks.size and not @perks[perk].rivals.any(rival => build.has(rival)))
+}
+
+pub fn Amount.plus(self, millionths: Integer) -> Integer {
+  claim result.value() == @exact_plus(millionths.value())
+
+  total = @base.mul_int(million).add(millionths).add_int(@rounding.bias)
+  whole = total.div_rem_floor(Integer.from_int(million)) else panic("a million isn't zero")
+  if whole.quotient.sign() < 0 { Integer.from_int(0) } else { whole.quotient }
+}
+
+pub fn Amount.count(self, build: [Size]) -> Integer {
+  claim result.value() == @exact(build)
+
+  var millionths = Integer.from_int(0)
+  for change in @changes {
+    if build.has(change.perk) { millionths = millionths.add(change.millionths) }
+  }
+
+  @plus(millionths)
+}
+
+fn total(amounts: [Amount], item: Size, build: [Size]) -> Integer {
+  claim result.value() == exact_total(amounts, item, build)
+
+  var sum = Integer.from_int(0)
+  for amount in amounts {
+    if amount.item == item { sum = sum.add(amount.count(build)) }
+  }
+
+  sum
+}
+
+pub fn Action.need(self, item: Size, build: [Size]) -> Integer {
+  claim result.value() == @exact_need(item, build)
+
+  total(@costs, item, build).add(total(@tools, item, build))
+}
+
+pub fn Action.gain(self, item: Size, build: [Size]) -> Integer {
+  claim result.value() == @exact_gain(item, build)
+
+  total(@yields, item, build).sub(total(@costs, item, build))
+}
