@@ -2,18 +2,29 @@
 //
 // Every name has to be declared, because a misspelled one would cut a loop in two and hide it.
 import big { Integer, Nat }
-import ./game { Action, Amount, Game }
+import ./game { Action, Amount, Change, Game, Perk, Rounding, million }
 
 pub data Mistake { line: Int?, message: Text }
 
 // A line with no comment, and with one space between its words.
 data Line { number: Int, text: Text }
 
+table Side | default_rounding: Rounding {
+  costs    | :up
+  yields   | :down
+}
+
+// One thing that a perk does, such as "sell [weapons] yields +15% gold".
+data Effect { target: Text, tags: List<Text>, side: Side, bonus: Bonus, item: Size? }
+
+type Bonus = items(Integer) | millionths_of_base(Integer)
+
 type Reader {
   game: Game = Game { items: [], actions: [], perks: [] },
   item_ids: Map<Text, Size> = Map(),
   tags: Set<Text> = Set.of(["craft", "buy", "sell", "salvage"]),
-  action_names: Set<Text> = Set(),
+  action_tags: Map<Text, List<Text>> = Map(),  // by the action's name
+  roundings: Map<Side, Rounding> = Map(),
 }
 
 pub fn read(input: [u8]) -> Game {
@@ -52,7 +63,7 @@ fn lines_of(input: [u8]) -> List<Line> {
   lines
 }
 
-type Kind = items | tags | action
+type Kind = items | tags | round | action | perk | exclusive
 
 fn Line.kind(self) -> Kind { Kind.from_name(@text.cut(' ').0) else :action }
 
@@ -87,9 +98,26 @@ fn Reader.read_line(edit self, line: Line) {
       if tag.has(' ') { fail line.mistake("the tag '{tag}' has to be one word") }
       _ = @tags.add(tag)
     }
+    :round => @read_rounding(line)
     :action => @read_action(line)
+    :perk => @read_perk(line)
+    :exclusive => @read_exclusion(line)
   }
 }
+
+// Reads "round yields nearest".
+fn Reader.read_rounding(edit self, line: Line) {
+  shape = "expected 'round', then 'costs' or 'yields', and then 'down', 'nearest' or 'up'"
+  (side_name, some(rounding_name)) = line.after_keyword().cut(' ') else fail line.mistake(shape)
+  side = Side.from_name(side_name) else fail line.mistake(shape)
+  if @roundings.has(side) {
+    fail line.mistake("the rounding of {side.name} is set twice")
+  }
+
+  @roundings[side] = Rounding.from_name(rounding_name) else fail line.mistake(shape)
+}
+
+fn Reader.rounding(self, side: Side) -> Rounding { @roundings.get(side) else side.default_rounding }
 
 // Reads "craft dagger [smithing]: 2 ingot, 1 strap -> 1 dagger; needs 1 hammer".
 fn Reader.read_action(edit self, line: Line) {
@@ -97,21 +125,23 @@ fn Reader.read_action(edit self, line: Line) {
   (heading, some(body)) = line.text.cut(':') else fail line.mistake(shape)
   (trade, clause) = body.cut(';')
   (costs, some(yields)) = trade.cut_text("->") else fail line.mistake(shape)
-  (name, _tags) = @heading(line, heading)
-  if not @tags.has(name.cut(' ').0) {
+  (name, tags) = @heading(line, heading)
+  verb = name.cut(' ').0
+  if not @tags.has(verb) {
     fail line.mistake("an action has to begin with craft, buy, sell, salvage or a declared tag")
   }
 
-  if not @action_names.add(name) { fail line.mistake("there are two actions named '{name}'") }
+  if @action_tags.has(name) { fail line.mistake("there are two actions named '{name}'") }
+  @action_tags[name] = tags + [verb]
 
   tools = (clause else "needs nothing").trim().strip_prefix("needs ")
     else fail line.mistake("expected tools after the ';', such as 'needs 1 hammer'")
 
   @game.actions.push(Action {
     name,
-    costs: @amounts(line, costs),
-    yields: @amounts(line, yields),
-    tools: @amounts(line, tools),
+    costs: @amounts(line, costs, @rounding(:costs)),
+    yields: @amounts(line, yields, @rounding(:yields)),
+    tools: @amounts(line, tools, @rounding(:costs)),
   })
 }
 
@@ -128,7 +158,7 @@ fn Reader.heading(self, line: Line, written: Str) -> (Text, List<Text>) {
 }
 
 // Reads "2 ingot, 1 strap" or "nothing".
-fn Reader.amounts(self, line: Line, written: Str) -> List<Amount> {
+fn Reader.amounts(self, line: Line, written: Str, rounding: Rounding) -> List<Amount> {
   var amounts = List<Amount>()
   if written.trim() == "nothing" { return amounts }
   for part in written.split(',') {
@@ -137,11 +167,107 @@ fn Reader.amounts(self, line: Line, written: Str) -> List<Amount> {
     base = whole_number(digits) else fail line.mistake(problem)
     item = @item(line, name)
     if amounts.any(amount => amount.item == item) { fail line.mistake("'{name}' is listed twice") }
-    amounts.push(Amount { item, base })
+    amounts.push(Amount { item, base, rounding })
   }
 
   amounts
 }
+
+// Reads "perk Haggler: sell yields +15% gold; buy costs -10%".
+fn Reader.read_perk(edit self, line: Line) {
+  (written, some(effects)) = line.after_keyword().cut(':')
+    else fail line.mistake("expected a perk, such as 'perk Haggler: sell yields +15% gold'")
+
+  name = line.name(written)
+  if @perk(name) is not none { fail line.mistake("there are two perks named '{name}'") }
+  for part in effects.split(';') {
+    if not @apply(@effect(line, part), @game.perks.size) {
+      fail line.mistake("'{part.trim()}' matches nothing that an action costs or yields")
+    }
+  }
+
+  @game.perks.push(Perk { name, rivals: [] })
+}
+
+fn Reader.effect(self, line: Line, written: Str) -> Effect {
+  words = written.words().list()
+  for at in 1..words.size - 1 {
+    side = Side.from_name(words[at]) else continue
+    bonus = read_bonus(words[at + 1]) else continue
+    (target, tags) = @heading(line, words[..at].join(" "))
+    item_name = words[at + 2..].join(" ")
+    item: Size? = if item_name.is_empty() { none } else { @item(line, item_name) }
+    return Effect { target, tags, side, bonus, item }
+  }
+
+  fail line.mistake(
+    "expected an effect, such as 'sell yields +12.5%' or 'craft costs -1 ore', "
+      + "with at most {percent_places} decimal places, but found '{written.trim()}'"
+  )
+}
+
+// A percentage with this many decimal places is a whole number of millionths.
+const percent_places = 4
+
+// Reads "+2" or "-12.5%".
+fn read_bonus(word: Str) -> Bonus? {
+  is_negative = word.starts_with("-")
+  unsigned = try (word.strip_prefix("+") else word.strip_prefix("-"))
+  percent = unsigned.strip_suffix("%") else return :items(try signed_number(is_negative, unsigned))
+
+  (whole, after_point) = percent.cut('.')
+  fraction = after_point else "0"
+  if whole.is_empty() or fraction.is_empty() or fraction.size > percent_places { return none }
+  :millionths_of_base(
+    try signed_number(is_negative, "{whole}{fraction.pad_end(percent_places, '0')}")
+  )
+}
+
+// Adds the effect to each amount that it's about. Returns false if there are none.
+fn Reader.apply(edit self, effect: Effect, perk: Size) -> Bool {
+  var is_matched = false
+  for edit action in @game.actions {
+    tags = @action_tags.get(action.name) else panic("every action's tags are recorded")
+    is_target = action.name == effect.target or tags.has(effect.target)
+    if not is_target or not effect.tags.all(tag => tags.has(tag)) { continue }
+
+    edit amounts = if effect.side is :costs { action.costs } else { action.yields }
+    for edit amount in amounts {
+      if effect.item is some(item) and item != amount.item { continue }
+      millionths = match effect.bonus {
+        :items(count) => count.mul_int(million)
+        :millionths_of_base(share) => share.mul(amount.base)
+      }
+
+      amount.changes.push(Change { perk, millionths })
+      is_matched = true
+    }
+  }
+
+  is_matched
+}
+
+// Reads "exclusive Haggler, Fence, Smuggler". A player may have at most one of them.
+fn Reader.read_exclusion(edit self, line: Line) {
+  var group = List<Size>()
+  for name in line.names(line.after_keyword()) {
+    perk = @perk(name) else fail line.mistake("there's no perk named '{name}'")
+    if group.has(perk) { fail line.mistake("'{name}' is listed twice") }
+    group.push(perk)
+  }
+
+  if group.size < 2 {
+    fail line.mistake("expected two or more perks, with commas between them")
+  }
+
+  for perk in group {
+    for rival in group {
+      if rival != perk { @game.perks[perk].rivals.push_unique(rival) }
+    }
+  }
+}
+
+fn Reader.perk(self, name: Str) -> Size? { @game.perks.find_where(perk => perk.name == name) }
 
 fn Reader.item(self, line: Line, name: Str) -> Size {
   @item_ids.get(name) else fail line.mistake("'{name}' isn't on any 'items' line")
@@ -149,4 +275,9 @@ fn Reader.item(self, line: Line, name: Str) -> Size {
 
 fn whole_number(digits: Str) -> Integer? {
   (try Nat.parse_decimal(digits, digits.size)).to_integer()
+}
+
+fn signed_number(is_negative: Bool, digits: Str) -> Integer? {
+  number = try whole_number(digits)
+  if is_negative { number.neg() } else { number }
 }

@@ -1,6 +1,8 @@
 import tasks
 
-fn stack(count: Int, item: Size) -> Amount { Amount { item, base: Integer.from_int(count) } }
+fn stack(count: Int, item: Size, rounding: Rounding = :down) -> Amount {
+  Amount { item, base: Integer.from_int(count), rounding }
+}
 
 // Returns the message for lines that come after two good ones.
 fn refusal(lines: Str) -> Text {
@@ -24,9 +26,9 @@ test "reads items and actions, in any order" {
   actions: List<Action> = [
     Action {
       name: "craft Sword #2",
-      costs: [stack(2, 1), stack(1, 0)],
+      costs: [stack(2, 1, :up), stack(1, 0, :up)],
       yields: [stack(1, 2)],
-      tools: [stack(1, 3)],
+      tools: [stack(1, 3, :up)],
     },
     Action { name: "gather ingot", costs: [], yields: [stack(3, 1)], tools: [] },
   ]
@@ -73,8 +75,84 @@ test "a file with no actions isn't called clean" {
   expect read(each("", "items gold")) fails Mistake { line: none, .. }
 }
 
+const market = """
+  items gold, gem, axe
+  tags weapons
+  sell axe [weapons]: 1 axe -> 10 gold, 2 gem
+  sell gem: 1 gem -> 200 gold
+  buy axe [weapons]: 25 gold -> 1 axe; needs 1 gem
+
+  """
+
+// Returns every amount in the market, for a player who has all the perks on these lines.
+fn counts_with(lines: Str) -> Text {
+  game = read(market + lines)
+  build = List.filled_by(game.perks.size, perk => Size(perk))
+  game.actions
+    .map(action => {
+      (action.costs + action.yields + action.tools).map(amount => "{amount.count(build)}").join(" ")
+    })
+    .join(", ")
+}
+
+test "an effect picks its amounts by verb, tag, name and item" {
+  expect counts_with("") == "1 10 2, 1 200, 25 1 1"
+  expect counts_with("perk P: sell yields +50%") == "1 15 3, 1 300, 25 1 1"
+  expect counts_with("perk P: sell yields +50% gold") == "1 15 2, 1 300, 25 1 1"
+  expect counts_with("perk P: weapons yields +1") == "1 11 3, 1 200, 25 2 1"
+  expect counts_with("perk P: sell [weapons] yields +1") == "1 11 3, 1 200, 25 1 1"
+  expect counts_with("perk P: sell gem yields +0.5%; buy costs -3") == "1 10 2, 1 201, 22 1 1"
+}
+
+test "percentages are of the base amount, and add up" {
+  expect counts_with(
+    "perk P: sell gem yields +10%\nperk Q: sell gem yields +10%; sell gem yields +5"
+  ) == "1 10 2, 1 245, 25 1 1"
+}
+
+test "rounding is against the player unless the file says otherwise" {
+  perk = "perk P: sell axe yields +15% gold; buy costs -10%\n"
+  expect counts_with(perk) == "1 11 2, 1 200, 23 1 1"
+  expect counts_with(perk + "round yields nearest\nround costs down") == "1 12 2, 1 200, 22 1 1"
+}
+
+test "each perk on an 'exclusive' line excludes all the others" {
+  perks = ["A", "B", "C", "D"].map(name => "perk {name}: sell yields +1\n").join("")
+  game = read("{market}exclusive A, B, C\nexclusive D, A\nexclusive B, A\n{perks}")
+  expect "{game.perks.map(perk => perk.rivals)}" == "[[1, 2, 3], [0, 2], [0, 1], [0]]"
+}
+
+test "an effect that matches nothing is refused" {
+  effect = each("sell yields +1", "buy ores yields +1", "buy yields +1 gold", "buy [sell] costs -1")
+  expect refusal("perk P: {effect}")
+    == "3: '{effect}' matches nothing that an action costs or yields"
+}
+
+test "a bonus has a sign, and only a percentage has a fraction" {
+  bonus = each("", "1", "10%", "+", "+%", "+1.5", "+.5%", "+1.%", "+0.00001%", "+-1", "+1.-1%")
+  expect refusal("perk P: buy yields {bonus}").starts_with("3: expected an effect")
+}
+
+test "other mistakes about perks are refused" {
+  perk = "perk P: buy costs -1\n"
+  expect refusal("perk P").starts_with("3: expected a perk")
+  expect refusal("perk P: buy costs -1 glod") == "3: 'glod' isn't on any 'items' line"
+  expect refusal(perk + perk) == "4: there are two perks named 'P'"
+  expect refusal(perk + "exclusive P, Q") == "4: there's no perk named 'Q'"
+  expect refusal(perk + "exclusive P, P") == "4: 'P' is listed twice"
+  expect refusal(perk + "exclusive P").starts_with("4: expected two or more perks")
+  expect refusal(each("round up", "round costs even", "round tools up"))
+    .starts_with("3: expected 'round'")
+  expect refusal("round costs up\nround costs down") == "4: the rounding of costs is set twice"
+}
+
 test "damaged input is read or refused" (position: u16, new_byte: u8?) {
-  var input = copy smithy.bytes
+  var input = concat([
+    market,
+    "round costs down\nperk A: sell [weapons] yields +1.5% gold; buy costs -1\n",
+    "perk B: buy yields +1  # a comment\nexclusive A, B",
+  ])
+
   index = Int(position) % input.size
   if new_byte is some(byte) { input[index] = byte } else { input.truncate(index) }
   _ = tasks.isolated(limits: tasks.Limits { cpu: :total(1s), memory: 1 << 28 }, () => {
