@@ -1,0 +1,145 @@
+// Decides, in exact arithmetic, whether some mix of trades gains something and loses nothing. A
+// trade is a vector of how much of each item it gains. Either there's such a mix, or there are
+// positive values under which no trade makes a profit (Ville's theorem).
+//
+// This is the revised simplex method, on this problem: start with one of each item, and make any
+// fraction of any trade, so as to end with as many items as possible. If there's no limit to that,
+// the direction of growth is the mix. Otherwise the dual solution gives the values.
+import big { Integer }
+import ./sparse { Entry, Vector, exact_quotient, reduced_difference }
+
+pub type Outcome =
+  | mix(Vector)            // how many times to make each trade
+  | values(List<Integer>)  // what each item is worth
+
+// An unknown: how many of an item are left at the end, or how many times a trade is made.
+type Variable = stock(Size) | trade(Size)
+
+// A variable of the basis, with a positive multiple of its row in the basis's inverse. Only ratios
+// within a row matter, so the row is kept as the smallest whole numbers that will do.
+data Row { variable: Variable, inverse: Vector }
+
+pub type Solver {
+  trades: List<Vector>,
+  rows: List<Row>,
+  // The dual solution: each item's value, and then the denominator that they share. An item's stock
+  // can enter the basis if the item is worth less than 1, and a trade can if it makes a profit.
+  duals: Vector,
+  next_trade: Size = 0,
+}
+
+pub fn Solver.new(item_count: Size) -> Solver {
+  Solver {
+    trades: [],
+    rows: List.filled_by(item_count, item => Row {
+      variable: :stock(item),
+      inverse: Vector.single(item, 1),
+    }),
+    duals: Vector.new(List.filled_by(item_count + 1, at => Entry {
+      at,
+      number: Integer.from_int(1),
+    })),
+  }
+}
+
+// Trades are numbered as they're added. The next `solve` goes on from where the last one stopped.
+pub fn Solver.add(edit self, take trade: Vector) {
+  require trade.entries.all(entry => entry.at < @rows.size)
+
+  @trades.push(trade)
+}
+
+pub fn Solver.solve(edit self) -> Outcome {
+  while @entering() is some(variable) {
+    column = @column(variable)
+    rates = @rows.map(row => row.inverse.dot(column))
+    leaving = @leaving(rates) else return :mix(@direction(variable, rates))
+    @pivot(variable, leaving, rates)
+  }
+
+  :values(@duals.entries[..@rows.size].map(entry => entry.number))
+}
+
+// The variable's coefficients in "stock - gains = 1" for each item, and then minus its weight in
+// the objective. Its product with the duals is negative if raising it would help.
+fn Solver.column(self, variable: Variable) -> Vector {
+  match variable {
+    :stock(item) => Vector.new([
+      Entry { at: item, number: Integer.from_int(1) },
+      Entry { at: @rows.size, number: Integer.from_int(-1) },
+    ])
+    :trade(trade) => @trades[trade].negated()
+  }
+}
+
+// Returns a variable that it would help to raise, if there is one. The trades take turns.
+fn Solver.entering(edit self) -> Variable? {
+  for item in 0..@rows.size {
+    if @duals.dot(@column(:stock(item))).sign() < 0 { return :stock(item) }
+  }
+
+  for offset in 0..@trades.size {
+    trade = (@next_trade + offset) % @trades.size
+    if @duals.dot(@trades[trade]).sign() > 0 {
+      @next_trade = trade + 1
+      return :trade(trade)
+    }
+  }
+
+  none
+}
+
+// Returns the row whose variable reaches zero first, given how fast each one falls.
+fn Solver.leaving(self, rates: [Integer]) -> Size? {
+  var first: Size? = none
+  for row, rate in rates {
+    if rate.sign() <= 0 { continue }
+    if first is some(other)
+        and not is_sooner(@rows[row].inverse, rate, @rows[other].inverse, rates[other]) {
+      continue
+    }
+
+    first = row
+  }
+
+  first
+}
+
+// A row's variable stands at the sum of the row, since we start with one of each item. Ties are
+// common, and breaking them by the rows' first difference is what stops the method from cycling.
+fn is_sooner(row: Vector, rate: Integer, other_row: Vector, other_rate: Integer) -> Bool {
+  difference = reduced_difference(other_rate, row, rate, other_row)
+  first = difference.entries.first() else panic("the rows of an inverse are independent")
+  gap = difference.sum()
+  (if gap.is_zero() { first.number.sign() } else { gap.sign() }) < 0
+}
+
+fn Solver.pivot(edit self, entering: Variable, leaving: Size, rates: [Integer]) {
+  pivot_row = @rows[leaving].inverse
+  for index, edit row in @rows {
+    if index != leaving and not rates[index].is_zero() {
+      row.inverse = reduced_difference(rates[leaving], row.inverse, rates[index], pivot_row)
+    }
+  }
+
+  @duals = reduced_difference(rates[leaving], @duals, @duals.dot(@column(entering)), pivot_row)
+  @rows[leaving].variable = entering
+}
+
+// Returns how the trades grow along with a variable that nothing limits, in the smallest whole
+// numbers.
+fn Solver.direction(self, entering: Variable, rates: [Integer]) -> Vector {
+  var fractions = List<(Size, Integer, Integer)>(), common = Integer.from_int(1)
+  if entering is :trade(trade) { fractions.push((trade, common, common)) }
+  for index, row in @rows {
+    if row.variable is :trade(trade) and not rates[index].is_zero() {
+      scale = row.inverse.dot(@column(row.variable))
+      fractions.push((trade, rates[index].neg(), scale))
+      common = common.mul(scale)
+    }
+  }
+
+  Vector.new(fractions.map(((trade, numerator, denominator)) => {
+    Entry { at: trade, number: numerator.mul(exact_quotient(common, denominator)) }
+  })).reduced()
+}

@@ -1,0 +1,81 @@
+fn vector(numbers: [Int]) -> Vector {
+  Vector.new(List.filled_by(numbers.size, at => Entry {
+    at,
+    number: Integer.from_int(numbers[at]),
+  }))
+}
+
+fn solver_for(item_count: Size, trades: [List<Int>]) -> Solver {
+  var solver = Solver.new(item_count)
+  for trade in trades { solver.add(vector(trade)) }
+  solver
+}
+
+fn outcome(trades: [List<Int>]) -> Outcome {
+  var solver = solver_for(trades[0].size, trades)
+  solver.solve()
+}
+
+fn small(number: Integer) -> Int { number.to_int() else panic("too large for this test") }
+
+// A mix and values can't both exist, so an outcome that stands up is the right one.
+fn expect_to_stand_up(found: Outcome, item_count: Size, trades: [List<Int>]) {
+  match found {
+    :mix(mix) => {
+      gains = List.filled_by(item_count, item => {
+        mix.entries.sum(entry => small(entry.number) * trades[entry.at][item])
+      })
+
+      expect mix.entries.all(entry => entry.number.sign() > 0)
+      expect gains.all(gain => gain >= 0) and gains.any(gain => gain > 0)
+    }
+    :values(values) => {
+      expect values.size == item_count and values.all(value => value.sign() > 0)
+      for trade in trades {
+        expect List.filled_by(item_count, item => trade[item] * small(values[item])).sum() <= 0
+      }
+    }
+  }
+}
+
+test "a mix comes in the smallest whole numbers" {
+  expect outcome([[-4, 2, 0], [0, -3, 1], [7, 0, -1]]) == :mix(vector([3, 2, 2]))
+}
+
+test "a loop that only breaks even has values" {
+  expect outcome([[-4, 2, 0], [0, -3, 1], [6, 0, -1]])
+    == :values([1, 2, 6].map(value => Integer.from_int(value)))
+}
+
+test "a margin that a float would lose is found" {
+  price = 1_000_000_000_000_000_000
+  expect outcome([[-price, 1], [price + 1, -1]]) is :mix(_)
+  expect outcome([[-price, 1], [price, -1]]) is :values(_)
+}
+
+test "a gain that's always paid for with something else isn't a loop" {
+  expect outcome([[100, -1]]) is :values(_)
+}
+
+test "every three trades of -1, 0 or 1 of three items" {
+  trades = List.filled_by(27, n => List.filled_by(3, item => n / 3.pow(item) % 3 - 1))
+  for first in 0..27 {
+    for second in 0..first {
+      for third in 0..second {
+        chosen = [trades[first], trades[second], trades[third]]
+        expect_to_stand_up(outcome(chosen), 3, chosen)
+      }
+    }
+  }
+}
+
+type Gain = Int where -9 <= it <= 5
+
+test "the outcome stands up as trades are added" (drawn: List<[Gain; 5]>) {
+  trades = drawn.map(trade => trade.map(gain => Int(gain)))
+  var solver = Solver.new(5)
+  for index, trade in trades {
+    solver.add(vector(trade))
+    expect_to_stand_up(solver.solve(), 5, trades[..index + 1])
+  }
+}
