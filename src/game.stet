@@ -79,6 +79,16 @@ pub fn Game.allows(self, build: [Size]) -> Bool {
   build.all(perk => perk < @perks.size and not @perks[perk].rivals.any(rival => build.has(rival)))
 }
 
+// Puts the changes of perks that exclude each other side by side. That alters no amount, but it
+// lets src/profit.stet bound them tightly.
+pub fn Game.group_rivals(edit self) {
+  leaders = List.filled_by(@perks.size, perk => min(perk, @perks[perk].rivals.min() else perk))
+  for edit action in @actions {
+    for edit amount in action.costs { amount.changes.sort_by(change => leaders[change.perk]) }
+    for edit amount in action.yields { amount.changes.sort_by(change => leaders[change.perk]) }
+  }
+}
+
 pub fn Amount.plus(self, millionths: Integer) -> Integer {
   claim result.value() == @exact_plus(millionths.value())
 

@@ -42,6 +42,7 @@ pub fn read(input: [u8]) -> Game {
     fail Mistake { line: none, message: "there are no actions to search" }
   }
 
+  reader.game.group_rivals()
   take reader.game
 }
 

@@ -1,0 +1,128 @@
+// Finds out whether any build lets an action make a profit, without trying every build.
+import big { Integer }
+import ./game { Action, Amount, Change, Game }
+
+// The builds that have every perk in `taken`, and none in `skipped`.
+pub data Case { taken: List<Size> = [], skipped: List<Size> = [] }
+
+pub spec fn Case.covers(self, game: Game, build: [Size]) -> Bool {
+  game.is_legal(build)
+    and (every perk in @taken { build.has(perk) })
+    and every perk in @skipped { not build.has(perk) }
+}
+
+pub spec fn exact_worth(amounts: [Amount], values: [Integer], build: [Size]) -> Int {
+  amounts.sum(amount => {
+    if amount.item < values.size { values[amount.item].value() * amount.exact(build) } else { 0 }
+  })
+}
+
+pub spec fn exact_profit(action: Action, values: [Integer], build: [Size]) -> Int {
+  exact_worth(action.yields, values, build) - exact_worth(action.costs, values, build)
+}
+
+pub spec fn are_positive(values: [Integer]) -> Bool {
+  every value in values { value.value() > 0 }
+}
+
+pub fn Case.taking(self, game: Game, perk: Size) -> Case {
+  Case { taken: @taken + [perk], skipped: @skipped + game.perks[perk].rivals }
+}
+
+pub fn Case.skipping(self, perk: Size) -> Case {
+  Case { taken: @taken, skipped: @skipped + [perk] }
+}
+
+pub fn Case.is_open(self, perk: Size) -> Bool { not @taken.has(perk) and not @skipped.has(perk) }
+
+// Returns a build in the case under which the action makes a profit, or none if there's no such
+// build.
+pub fn profitable_build(game: Game, action: Action, values: [Integer], case: Case) -> List<Size>? {
+  tested claim if result is none and are_positive(values) {
+    every build: List<Size> {
+      if case.covers(game, build) { exact_profit(action, values, build) <= 0 }
+    }
+  }
+
+  most_earned = worth_bound(game, action.yields, values, case, 1)
+  least_spent = worth_bound(game, action.costs, values, case, -1)
+  if most_earned.compare(least_spent) <= 0 { return none }
+
+  // Unless a helpful perk has a catch, taking them all reaches those bounds.
+  helpful = perks_pushing(action, 1).filter(perk => case.is_open(perk))
+  harmful = perks_pushing(action, -1)
+  doubtful = helpful.first_where(perk => {
+    harmful.has(perk) or game.perks[perk].rivals.any(rival => helpful.has(rival))
+  }) else return case.taken + helpful
+
+  profitable_build(game, action, values, case.taking(game, doubtful))
+    else profitable_build(game, action, values, case.skipping(doubtful))
+}
+
+// Returns the perks that make some amount of the action better for the player if `sign` is 1, or
+// worse if it's -1.
+pub fn perks_pushing(action: Action, sign: Int) -> List<Size> {
+  var perks = List<Size>()
+  for amount in action.yields {
+    for change in amount.changes {
+      if change.millionths.sign() == sign { perks.push_unique(change.perk) }
+    }
+  }
+
+  for amount in action.costs {
+    for change in amount.changes {
+      if change.millionths.sign() == -sign { perks.push_unique(change.perk) }
+    }
+  }
+
+  perks
+}
+
+type Direction = Int where it == 1 or it == -1
+
+// No build in the case makes the amounts worth more than this if `direction` is 1, or less if it's
+// -1.
+fn worth_bound(
+  game: Game,
+  amounts: [Amount],
+  values: [Integer],
+  case: Case,
+  direction: Direction,
+) -> Integer {
+  tested claim every build: List<Size> {
+    if are_positive(values) and case.covers(game, build) {
+      direction * exact_worth(amounts, values, build) <= direction * result.value()
+    }
+  }
+
+  var worth = Integer.from_int(0)
+  for amount in amounts {
+    count = amount.plus(change_bound(game, amount.changes, case, direction))
+    worth = worth.add(values[amount.item].mul(count))
+  }
+
+  worth
+}
+
+// The same, for what the changes add up to. Of a run of perks that all exclude each other, only the
+// strongest is counted. Without that, `profitable_build` would try every pick from every such
+// group.
+fn change_bound(game: Game, changes: [Change], case: Case, direction: Direction) -> Integer {
+  var total = Integer.from_int(0), run = List<Size>(), strongest = Integer.from_int(0)
+  for change in changes {
+    if case.taken.has(change.perk) {
+      total = total.add(change.millionths)
+    } else if not case.skipped.has(change.perk) {
+      if not run.all(perk => game.perks[change.perk].rivals.has(perk)) {
+        total = total.add(strongest)
+        run.clear()
+        strongest = Integer.from_int(0)
+      }
+
+      run.push(change.perk)
+      if change.millionths.compare(strongest) == direction { strongest = change.millionths }
+    }
+  }
+
+  total.add(strongest)
+}
