@@ -1,0 +1,50 @@
+// The values that come with a clean verdict, and the check that they have to pass.
+import big { Integer }
+import ./game { Game }
+import ./profit { Case, are_positive, exact_profit, profitable_build }
+
+// What each item is worth. That may have to depend on the player's perks.
+pub type Valuation =
+  | values(List<Integer>)
+  | split(perk: Size, if_taken: Valuation, if_skipped: Valuation)
+
+pub spec fn Valuation.values_for(self, build: [Size]) -> [Integer] {
+  match self {
+    :values(values) => values
+    :split(perk, if_taken, if_skipped) => if build.has(perk) {
+      if_taken.values_for(build)
+    } else {
+      if_skipped.values_for(build)
+    }
+  }
+}
+
+// Every item is worth more than nothing, and no action makes a profit.
+pub spec fn shows_no_profit(values: [Integer], game: Game, build: [Size]) -> Bool {
+  values.size == game.items.size
+    and are_positive(values)
+    and every action in game.actions { exact_profit(action, values, build) <= 0 }
+}
+
+pub spec fn Valuation.proves_clean(self, game: Game) -> Bool {
+  every build: List<Size> {
+    if game.is_legal(build) { shows_no_profit(@values_for(build), game, build) }
+  }
+}
+
+pub fn Valuation.passes_check(self, game: Game) -> Bool {
+  tested claim if result { @proves_clean(game) }
+
+  @holds_in(game, Case {})
+}
+
+fn Valuation.holds_in(self, game: Game, case: Case) -> Bool {
+  match self {
+    :values(values) => values.size == game.items.size
+      and values.all(value => value.sign() > 0)
+      and game.actions.all(action => profitable_build(game, action, values, case) is none)
+    :split(perk, if_taken, if_skipped) => perk < game.perks.size
+      and if_taken.holds_in(game, case.taking(game, perk))
+      and if_skipped.holds_in(game, case.skipping(perk))
+  }
+}
