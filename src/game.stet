@@ -130,3 +130,12 @@ pub fn Action.gain(self, item: Size, build: [Size]) -> Integer {
 
   total(@yields, item, build).sub(total(@costs, item, build))
 }
+
+// Returns each item that the action mentions, once.
+pub fn Action.items(self) -> List<Size> {
+  var items = List<Size>()
+  for amount in @costs { items.push_unique(amount.item) }
+  for amount in @yields { items.push_unique(amount.item) }
+  for amount in @tools { items.push_unique(amount.item) }
+  items
+}
