@@ -1,6 +1,6 @@
 // Puts a loop's steps in order, and works out what the player has to start with.
 import big { Integer }
-import ./exploit { Exploit, Step, gain }
+import ./exploit { Exploit, Step }
 import ./game { Game }
 
 // The first item that a game declares is its money.
@@ -20,7 +20,7 @@ pub fn arrange(game: Game, take unordered: List<Step>, build: [Size]) -> Exploit
     for item in step.action.items() {
       missing = missing_for(step, item, held, build)
       inventory[item] = inventory[item].add(missing)
-      held[item] = held[item].add(missing).add(gain([step], item, build))
+      held[item] = held[item].add(missing).add(step.gain(item, build))
     }
 
     steps.push(step)

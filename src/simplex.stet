@@ -44,7 +44,7 @@ pub fn Solver.new(item_count: Size) -> Solver {
 
 // Trades are numbered as they're added. The next `solve` goes on from where the last one stopped.
 pub fn Solver.add(edit self, take trade: Vector) {
-  require trade.entries.all(entry => entry.at < @rows.size)
+  require (trade.entries.last()?.at else -1) < @rows.size
 
   @trades.push(trade)
 }

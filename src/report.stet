@@ -1,0 +1,138 @@
+// Writes a verdict for a designer to read.
+import big { Integer }
+import unicode
+import ./exploit { Exploit }
+import ./game { Amount, Game }
+import ./plan { money }
+import ./search { Verdict }
+import ./sparse { exact_quotient }
+import ./valuation { Valuation }
+
+pub fn write(game: Game, verdict: Verdict) -> Text {
+  match verdict {
+    :exploit(exploit) => write_exploit(game, exploit)
+    :clean(valuation) => write_clean(game, valuation)
+  }
+}
+
+fn write_exploit(game: Game, exploit: Exploit) -> Text {
+  build = exploit.build
+  perks = build.map(perk => game.perks[perk].name)
+  var text = "Exploit found.\n\n"
+  text.add("Perks: {if perks.is_empty() { "none" } else { perks.join(", ") }}\n")
+  text.add("Start with: {inventory_text(game, exploit.inventory)}\n\n")
+
+  var held = copy exploit.inventory
+  for index, step in exploit.steps {
+    action = step.action
+    for item in action.items() { held[item] = held[item].add(step.gain(item, build)) }
+    times = if step.times.to_int() == 1 { "once" } else { "{step.times} times" }
+    costs = amounts_text(game, action.costs, build)
+    yields = amounts_text(game, action.yields, build)
+    tools = if action.tools.is_empty() {
+      ""
+    } else {
+      "; needs {amounts_text(game, action.tools, build)}"
+    }
+
+    text.add("{index + 1}. {action.name}, {times}\n")
+    text.add("   each time: {costs} -> {yields}{tools}\n")
+    text.add("   you have:  {inventory_text(game, held)}\n")
+  }
+
+  extra = List.filled_by(held.size, item => held[item].sub(exploit.inventory[item]))
+  text.add("\nEach round gains {inventory_text(game, extra)}, and uses nothing up.\n")
+  text
+}
+
+fn inventory_text(game: Game, counts: [Integer]) -> Text {
+  stacks_text(game, List.filled_by(counts.size, item => (Size(item), counts[item])))
+}
+
+fn amounts_text(game: Game, amounts: [Amount], build: [Size]) -> Text {
+  stacks_text(game, amounts.map(amount => (amount.item, amount.count(build))))
+}
+
+fn stacks_text(game: Game, stacks: [(Size, Integer)]) -> Text {
+  var parts = List<Text>()
+  for (item, count) in stacks {
+    if not count.is_zero() { parts.push("{count} {game.items[item]}") }
+  }
+
+  if parts.is_empty() { "nothing" } else { parts.join(", ") }
+}
+
+// A table of values, and the conditions under which it applies, such as "with Haggler".
+data Table { conditions: List<Text>, prices: List<Price> }
+
+// A fraction in its lowest terms.
+data Price { numerator: Integer, denominator: Integer }
+
+fn write_clean(game: Game, valuation: Valuation) -> Text {
+  var text =
+    "No loop exists. No action makes a profit under these values, in {game.items[money]}.\n"
+  tables = tables_of(game, valuation, [])
+  if tables.size > 1 {
+    text.add(
+      "They depend on the player's perks. Every legal choice falls in one of {tables.size} cases.\n"
+    )
+  } else if not game.perks.is_empty() {
+    text.add("They hold for every legal choice of perks.\n")
+  }
+
+  for index, table in tables {
+    var rows = List<List<Text>>()
+    for item, price in table.prices {
+      if index == 0 or price != tables[0].prices[item] { rows.push(price.row(game.items[item])) }
+    }
+
+    text.add("\n")
+    if tables.size > 1 {
+      scope = if index == 0 {
+        ":"
+      } else if rows.is_empty() {
+        ": as case 1."
+      } else {
+        ": as case 1, but"
+      }
+
+      text.add("Case {index + 1}, {table.conditions.join(", ")}{scope}\n")
+    }
+
+    for line in unicode.format_table(rows, [:left, :right]).lines() { text.add("  {line}\n") }
+  }
+
+  text
+}
+
+fn tables_of(game: Game, valuation: Valuation, conditions: [Text]) -> List<Table> {
+  match valuation {
+    :values(values) => [
+      Table {
+        conditions: copy conditions,
+        prices: values.map(value => Price(value, values[money])),
+      },
+    ]
+    :split(perk, if_taken, if_skipped) => {
+      name = game.perks[perk].name
+      tables_of(game, if_skipped, conditions + ["without {name}"])
+        + tables_of(game, if_taken, conditions + ["with {name}"])
+    }
+  }
+}
+
+fn Price.new(value: Integer, unit: Integer) -> Price {
+  factor = value.magnitude.gcd(unit.magnitude).to_integer()
+  Price { numerator: exact_quotient(value, factor), denominator: exact_quotient(unit, factor) }
+}
+
+// Only the exact fraction proves anything. The decimal beside it is easier to read.
+fn Price.row(self, name: Str) -> List<Text> {
+  if @denominator.to_int() == 1 { return [name, "{@numerator}"] }
+  var row: List<Text> = [name, "{@numerator}/{@denominator}"]
+  if @numerator.divide_to_float(@denominator) is some(rough) {
+    row.push("about {rough.to_fixed(2)}")
+  }
+
+  row
+}
