@@ -21,16 +21,17 @@ data Row { variable: Variable, inverse: Vector }
 
 pub type Solver {
   trades: List<Vector>,
+  rough_trades: List<List<(Size, F64)>>,  // the same, as floats
   rows: List<Row>,
   // The dual solution: each item's value, and then the denominator that they share. An item's stock
   // can enter the basis if the item is worth less than 1, and a trade can if it makes a profit.
   duals: Vector,
-  next_trade: Size = 0,
 }
 
 pub fn Solver.new(item_count: Size) -> Solver {
   Solver {
     trades: [],
+    rough_trades: [],
     rows: List.filled_by(item_count, item => Row {
       variable: :stock(item),
       inverse: Vector.single(item, 1),
@@ -46,6 +47,7 @@ pub fn Solver.new(item_count: Size) -> Solver {
 pub fn Solver.add(edit self, take trade: Vector) {
   require (trade.entries.last()?.at else -1) < @rows.size
 
+  @rough_trades.push(trade.entries.map(entry => (entry.at, rough(entry.number))))
   @trades.push(trade)
 }
 
@@ -72,22 +74,44 @@ fn Solver.column(self, variable: Variable) -> Vector {
   }
 }
 
-// Returns a variable that it would help to raise, if there is one. The trades take turns.
-fn Solver.entering(edit self) -> Variable? {
+fn Solver.helps(self, variable: Variable) -> Bool { @duals.dot(@column(variable)).sign() < 0 }
+
+// Returns a variable that it would help to raise, if there is one.
+fn Solver.entering(self) -> Variable? {
+  if @most_promising() is some(variable) and @helps(variable) { return variable }
   for item in 0..@rows.size {
-    if @duals.dot(@column(:stock(item))).sign() < 0 { return :stock(item) }
+    if @helps(:stock(item)) { return :stock(item) }
   }
 
-  for offset in 0..@trades.size {
-    trade = (@next_trade + offset) % @trades.size
-    if @duals.dot(@trades[trade]).sign() > 0 {
-      @next_trade = trade + 1
-      return :trade(trade)
-    }
+  for trade in 0..@trades.size {
+    if @helps(:trade(trade)) { return :trade(trade) }
   }
 
   none
 }
+
+// Guesses at the trade with the best profit for its size, which saves many pivots. Floats only
+// steer the search: a poor guess costs time, and can't change the answer.
+fn Solver.most_promising(self) -> Variable? {
+  var values = List.filled(@rows.size + 1, 0.0)
+  for entry in @duals.entries { values[entry.at] = rough(entry.number) }
+
+  var best: Variable? = none, best_margin = 0.0
+  for trade, gains in @rough_trades {
+    var profit = 0.0, turnover = 0.0
+    for (item, gain) in gains {
+      profit += gain * values[item]
+      turnover += (gain * values[item]).abs()
+    }
+
+    margin = profit / turnover
+    if margin > best_margin { (best, best_margin) = (:trade(trade), margin) }
+  }
+
+  best
+}
+
+fn rough(number: Integer) -> F64 { number.to_float() else F64(number.sign()) * F64.infinity() }
 
 // Returns the row whose variable reaches zero first, given how fast each one falls.
 fn Solver.leaving(self, rates: [Integer]) -> Size? {
@@ -108,10 +132,11 @@ fn Solver.leaving(self, rates: [Integer]) -> Size? {
 // A row's variable stands at the sum of the row, since we start with one of each item. Ties are
 // common, and breaking them by the rows' first difference is what stops the method from cycling.
 fn is_sooner(row: Vector, rate: Integer, other_row: Vector, other_rate: Integer) -> Bool {
+  order = row.sum().mul(other_rate).compare(other_row.sum().mul(rate))
+  if order != 0 { return order < 0 }
   difference = reduced_difference(other_rate, row, rate, other_row)
   first = difference.entries.first() else panic("the rows of an inverse are independent")
-  gap = difference.sum()
-  (if gap.is_zero() { first.number.sign() } else { gap.sign() }) < 0
+  first.number.sign() < 0
 }
 
 fn Solver.pivot(edit self, entering: Variable, leaving: Size, rates: [Integer]) {

@@ -53,6 +53,23 @@ test "a margin that a float would lose is found" {
   expect outcome([[-price, 1], [price, -1]]) is :values(_)
 }
 
+test "numbers beyond any float are still exact" {
+  price = Integer.from_int(10).pow(400)
+  for extra in [0, 1] {
+    var solver = Solver.new(2)
+    solver.add(Vector.new([
+      Entry { at: 0, number: price.neg() },
+      Entry { at: 1, number: Integer.from_int(1) },
+    ]))
+    solver.add(Vector.new([
+      Entry { at: 0, number: price.add_int(extra) },
+      Entry { at: 1, number: Integer.from_int(-1) },
+    ]))
+    expect solver.solve()
+      == if extra == 1 { :mix(vector([1, 1])) } else { :values([Integer.from_int(1), price]) }
+  }
+}
+
 test "a gain that's always paid for with something else isn't a loop" {
   expect outcome([[100, -1]]) is :values(_)
 }
