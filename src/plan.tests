@@ -44,3 +44,31 @@ test "an item that's bought for a tool isn't brought as well" {
 
   expect arranged(text, [1, 1]) == "5 0: buy rod, craft coin"
 }
+
+fn shortened(text: Str, times: [Int]) -> Text {
+  game = notation.read(text)
+  steps = shorten(game, steps_of(game, times), [])
+  expect arrange(game, steps, []).passes_check(game)
+  steps.map(step => "{step.times}").join(" ")
+}
+
+const awkward = """
+  items gold, ore, bar, ring
+  buy ore: 10 gold -> 11 ore
+  craft bar: 13 ore -> 7 bar
+  craft ring: 5 bar -> 1 ring
+
+  """
+
+test "a loop is shorter if it may leave ingredients over" {
+  expect shortened(awkward + "sell ring: 1 ring -> 30 gold", [65, 55, 77, 77]) == "2 1 1 1"
+}
+
+test "a thin margin can pay for fewer leftovers" {
+  expect shortened(awkward + "sell ring: 1 ring -> 9 gold", [65, 55, 77, 77]) == "6 5 7 7"
+}
+
+test "a loop that won't shorten in time keeps its exact counts" {
+  text = "items gold, gem\nbuy gem: 99999 gold -> 100000 gem\nsell gem: 99999 gem -> 99999 gold"
+  expect shortened(text, [99999, 100000]) == "99999 100000"
+}

@@ -34,7 +34,7 @@ pub fn judge(game: Game) -> Verdict {
 
   match take explore(game, Case {}) {
     :looped(found) => {
-      exploit = plan.arrange(game, found.steps, found.build)
+      exploit = plan.arrange(game, plan.shorten(game, found.steps, found.build), found.build)
       if not exploit.passes_check(game) { panic("the exploit that was found can't be played") }
       :exploit(exploit)
     }
