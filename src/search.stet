@@ -34,7 +34,8 @@ pub fn judge(game: Game) -> Verdict {
 
   match take explore(game, Case {}) {
     :looped(found) => {
-      exploit = plan.arrange(game, plan.shorten(game, found.steps, found.build), found.build)
+      Loop { steps, build } = with_fewest_perks(game, found)
+      exploit = plan.arrange(game, plan.shorten(game, steps, build), build)
       if not exploit.passes_check(game) { panic("the exploit that was found can't be played") }
       :exploit(exploit)
     }
@@ -43,6 +44,24 @@ pub fn judge(game: Game) -> Verdict {
       :clean(valuation)
     }
   }
+}
+
+// Drops perks until there's no loop without any one of those left, so that they're all to blame.
+fn with_fewest_perks(game: Game, take found: Loop) -> Loop {
+  for dropped in found.build {
+    build = found.build.filter(perk => perk != dropped)
+    if makes_loop(game, found.steps, build) {
+      return with_fewest_perks(game, Loop { steps: found.steps, build })
+    }
+
+    skipped =
+      List.filled_by(game.perks.size, perk => Size(perk)).filter(perk => not build.has(perk))
+    if explore(game, Case { taken: build, skipped }) is :looped(other) {
+      return with_fewest_perks(game, other)
+    }
+  }
+
+  found
 }
 
 fn explore(game: Game, case: Case) -> Finding {

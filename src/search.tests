@@ -41,6 +41,16 @@ test "perks that share a rival can be combined" {
   expect summary(market + perks + "exclusive A, B\nexclusive A, C") == "exploit [B, C]"
 }
 
+test "an exploit names no perk that it could do without" {
+  perks = "perk A: sell yields +1\nperk B: sell yields +3\nperk C: buy yields +0%\n"
+  expect summary(market + perks) == "exploit [B]"
+
+  // With both perks, the loop sells two gems for each one that it pays for. B alone is enough, but
+  // only in other proportions.
+  doubled = "perk A: buy yields +1; buy costs +7\nperk B: sell yields +3\n"
+  expect summary(market + doubled) == "exploit [B]"
+}
+
 test "rounding alone can make a loop" {
   perk = "perk A: sell yields +26%\n"
   expect summary(market + perk) == "clean 1"
