@@ -50,13 +50,11 @@ pub spec fn Amount.exact_plus(self, millionths: Int) -> Int {
   max(0, (@base.value() * million + millionths + @rounding.bias).floor_div(million))
 }
 
-pub spec fn Amount.exact(self, build: [Size]) -> Int {
-  @exact_plus(@changes.sum(change => if build.has(change.perk) {
-    change.millionths.value()
-  } else {
-    0
-  }))
+pub spec fn exact_change(changes: [Change], build: [Size]) -> Int {
+  changes.sum(change => if build.has(change.perk) { change.millionths.value() } else { 0 })
 }
+
+pub spec fn Amount.exact(self, build: [Size]) -> Int { @exact_plus(exact_change(@changes, build)) }
 
 pub spec fn exact_total(amounts: [Amount], item: Int, build: [Size]) -> Int {
   amounts.sum(amount => if amount.item == item { amount.exact(build) } else { 0 })

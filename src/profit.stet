@@ -1,6 +1,6 @@
 // Finds out whether any build lets an action make a profit, without trying every build.
 import big { Integer }
-import ./game { Action, Amount, Change, Game }
+import ./game { Action, Amount, Change, Game, exact_change }
 
 // The builds that have every perk in `taken`, and none in `skipped`.
 pub data Case { taken: List<Size> = [], skipped: List<Size> = [] }
@@ -38,7 +38,7 @@ pub fn Case.is_open(self, perk: Size) -> Bool { not @taken.has(perk) and not @sk
 // Returns a build in the case under which the action makes a profit, or none if there's no such
 // build.
 pub fn profitable_build(game: Game, action: Action, values: [Integer], case: Case) -> List<Size>? {
-  tested claim if result is none and are_positive(values) {
+  claim if result is none and are_positive(values) {
     every build: List<Size> {
       if case.covers(game, build) { exact_profit(action, values, build) <= 0 }
     }
@@ -89,27 +89,84 @@ fn worth_bound(
   case: Case,
   direction: Direction,
 ) -> Integer {
-  tested claim every build: List<Size> {
+  claim every build: List<Size> {
     if are_positive(values) and case.covers(game, build) {
       direction * exact_worth(amounts, values, build) <= direction * result.value()
     }
   }
 
   var worth = Integer.from_int(0)
-  for amount in amounts {
-    count = amount.plus(change_bound(game, amount.changes, case, direction))
+  for at, amount in amounts {
+    invariant every build: List<Size> {
+      if are_positive(values) and case.covers(game, build) {
+        direction * exact_worth(amounts[..at], values, build) <= direction * worth.value()
+      }
+    }
+
+    millionths = change_bound(game, amount.changes, case, direction)
+    count = amount.plus(millionths)
+    prove every build: List<Size> {
+      if are_positive(values) and case.covers(game, build) and amount.item < values.size {
+        direction * exact_worth(amounts[..at + 1], values, build)
+          <= direction * (worth.value() + values[amount.item].value() * count.value())
+      }
+    } by {
+      bound_grows(amounts, at, values, build, direction, worth.value(), millionths.value())
+    }
+
     worth = worth.add(values[amount.item].mul(count))
   }
 
   worth
 }
 
+proof fn bound_grows(
+  amounts: [Amount],
+  at: Int,
+  values: [Integer],
+  build: [Size],
+  direction: Int,
+  worth: Int,
+  millionths: Int,
+) {
+  require direction == 1 or direction == -1
+  require 0 <= at < amounts.size, amounts[at].item < values.size, are_positive(values)
+  require direction * exact_worth(amounts[..at], values, build) <= direction * worth
+  require direction * exact_change(amounts[at].changes, build) <= direction * millionths
+  claim direction * exact_worth(amounts[..at + 1], values, build)
+    <= direction * (worth + values[amounts[at].item].value() * amounts[at].exact_plus(millionths))
+
+  spec amount = amounts[at]
+  spec value = values[amount.item].value()
+  prove value > 0
+  prove direction * amount.exact(build) <= direction * amount.exact_plus(millionths)
+  prove direction * (value * amount.exact(build))
+    <= direction * (value * amount.exact_plus(millionths))
+  prove exact_worth(amounts[..at + 1], values, build)
+    == exact_worth(amounts[..at], values, build) + value * amount.exact(build)
+}
+
 // The same, for what the changes add up to. Of a run of perks that all exclude each other, only the
 // strongest is counted. Without that, `profitable_build` would try every pick from every such
 // group.
 fn change_bound(game: Game, changes: [Change], case: Case, direction: Direction) -> Integer {
+  claim every build: List<Size> {
+    if case.covers(game, build) {
+      direction * exact_change(changes, build) <= direction * result.value()
+    }
+  }
+
   var total = Integer.from_int(0), run = List<Size>(), strongest = Integer.from_int(0)
-  for change in changes {
+  for at, change in changes {
+    invariant direction * strongest.value() >= 0
+    invariant every build: List<Size> {
+      if case.covers(game, build) {
+        direction * exact_change(changes[..at], build)
+          <= direction * total.value()
+            + if run.any(perk => build.has(perk)) { direction * strongest.value() } else { 0 }
+      }
+    }
+
     if case.taken.has(change.perk) {
       total = total.add(change.millionths)
     } else if not case.skipped.has(change.perk) {

@@ -9,6 +9,8 @@ import ./sparse { exact_quotient }
 import ./valuation { Valuation }
 
 pub fn write(game: Game, verdict: Verdict) -> Text {
+  proved require verdict.is_true_of(game)
+
   match verdict {
     :exploit(exploit) => write_exploit(game, exploit)
     :clean(valuation) => write_clean(game, valuation)

@@ -30,7 +30,7 @@ pub spec fn Verdict.is_true_of(self, game: Game) -> Bool {
 }
 
 pub fn judge(game: Game) -> Verdict {
-  tested claim result.is_true_of(game)
+  claim result.is_true_of(game)
 
   match take explore(game, Case {}) {
     :looped(found) => {

@@ -33,12 +33,18 @@ pub spec fn Valuation.proves_clean(self, game: Game) -> Bool {
 }
 
 pub fn Valuation.passes_check(self, game: Game) -> Bool {
-  tested claim if result { @proves_clean(game) }
+  claim if result { @proves_clean(game) }
 
   @holds_in(game, Case {})
 }
 
 fn Valuation.holds_in(self, game: Game, case: Case) -> Bool {
+  claim if result {
+    every build: List<Size> {
+      if case.covers(game, build) { shows_no_profit(@values_for(build), game, build) }
+    }
+  }
+
   match self {
     :values(values) => values.size == game.items.size
       and values.all(value => value.sign() > 0)
