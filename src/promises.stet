@@ -1,0 +1,179 @@
+// What the two verdicts mean for a player. Nothing here runs: these are proofs that the definitions
+// in exploit.stet and valuation.stet rule out what a designer fears.
+import big { Integer }
+import ./exploit { Exploit, Step, exact_gain, is_loop }
+import ./game { Action, Amount, Game, exact_total }
+import ./profit { are_positive, exact_profit, exact_worth }
+import ./valuation { Valuation, shows_no_profit }
+
+// After any number of an exploit's actions, even partway through a step, no count is below zero.
+pub proof fn replay_stays_at_or_above_zero(
+  game: Game,
+  exploit: Exploit,
+  item: Size,
+  at: Size,
+  done: Int,
+) {
+  require exploit.is_playable(game), item < exploit.inventory.size
+  require at < exploit.steps.size, 0 <= done <= exploit.steps[at].times.value()
+  claim exploit.inventory[item].value()
+      + exact_gain(exploit.steps[..at], item, exploit.build)
+      + done * exploit.steps[at].action.exact_gain(item, exploit.build)
+    >= 0
+
+  spec step = exploit.steps[at]
+  spec held = exploit.inventory[item].value() + exact_gain(exploit.steps[..at], item, exploit.build)
+  prove step.is_affordable(held, item, exploit.build)
+  prove step.times.value() > 0
+  affordable_stays_at_or_above_zero(step, held, item, exploit.build, done)
+}
+
+proof fn affordable_stays_at_or_above_zero(
+  step: Step,
+  held: Int,
+  item: Int,
+  build: [Size],
+  done: Int,
+) {
+  require step.is_affordable(held, item, build),
+    step.times.value() > 0,
+    0 <= done <= step.times.value()
+  claim held + done * step.action.exact_gain(item, build) >= 0
+
+  total_is_not_negative(step.action.costs, item, build)
+  total_is_not_negative(step.action.yields, item, build)
+  total_is_not_negative(step.action.tools, item, build)
+  spec before = max(done - 1, 0)
+  prove held + before * step.action.exact_gain(item, build) - step.action.exact_need(item, build)
+    >= 0
+}
+
+proof fn total_is_not_negative(amounts: [Amount], item: Int, build: [Size]) {
+  claim exact_total(amounts, item, build) >= 0
+}
+
+// If a game is called clean, then no steps at all, under any legal build, gain something for
+// nothing.
+pub proof fn clean_game_has_no_loop(
+  game: Game,
+  valuation: Valuation,
+  steps: List<Step>,
+  build: List<Size>,
+) {
+  require valuation.proves_clean(game), game.is_legal(build)
+  claim not is_loop(game, steps, build)
+
+  spec values = valuation.values_for(build)
+  prove shows_no_profit(values, game, build)
+  if is_loop(game, steps, build) {
+    steps_make_no_profit(steps, values, build)
+    gains_are_worth_something(steps, values, build, values.size)
+  }
+}
+
+// What the steps' gains of the first `count` items are worth.
+spec fn gains_worth(steps: [Step], values: [Integer], build: [Size], count: Int) -> Int {
+  if count <= 0 or count > values.size { return 0 }
+  gains_worth(steps, values, build, count - 1)
+    + values[count - 1].value() * exact_gain(steps, count - 1, build)
+}
+
+// The same, for some amounts.
+spec fn totals_worth(amounts: [Amount], values: [Integer], build: [Size], count: Int) -> Int {
+  if count <= 0 or count > values.size { return 0 }
+  totals_worth(amounts, values, build, count - 1)
+    + values[count - 1].value() * exact_total(amounts, count - 1, build)
+}
+
+proof fn gains_are_worth_something(steps: [Step], values: [Integer], build: [Size], count: Int) {
+  require are_positive(values), 0 <= count <= values.size
+  require every item in 0..count { exact_gain(steps, item, build) >= 0 }
+  claim gains_worth(steps, values, build, count) >= 0
+  claim if (any item in 0..count { exact_gain(steps, item, build) > 0 }) {
+    gains_worth(steps, values, build, count) > 0
+  }
+
+  if count > 0 {
+    gains_are_worth_something(steps, values, build, count - 1)
+    prove values[count - 1].value() > 0 and exact_gain(steps, count - 1, build) >= 0
+  }
+}
+
+proof fn steps_make_no_profit(steps: [Step], values: [Integer], build: [Size]) {
+  require every step in steps {
+    step.times.value() > 0 and exact_profit(step.action, values, build) <= 0
+  }
+
+  claim gains_worth(steps, values, build, values.size) <= 0
+
+  if steps.last() is some(step) {
+    steps_make_no_profit(steps[..steps.size - 1], values, build)
+    last_step_adds(steps, values, build, values.size)
+    worth_by_item(step.action.yields, values, build)
+    worth_by_item(step.action.costs, values, build)
+    prove step.times.value() * exact_profit(step.action, values, build) <= 0
+  } else {
+    no_steps_gain_nothing(steps, values, build, values.size)
+  }
+}
+
+proof fn no_steps_gain_nothing(steps: [Step], values: [Integer], build: [Size], count: Int) {
+  require steps.size == 0
+  claim gains_worth(steps, values, build, count) == 0
+}
+
+proof fn last_step_adds(steps: [Step], values: [Integer], build: [Size], count: Int) {
+  require steps.size > 0, 0 <= count <= values.size
+
+  spec step = steps[steps.size - 1]
+  claim gains_worth(steps, values, build, count)
+    == gains_worth(steps[..steps.size - 1], values, build, count) + step.times.value() * (
+      totals_worth(step.action.yields, values, build, count)
+        - totals_worth(step.action.costs, values, build, count)
+    )
+
+  if count > 0 {
+    last_step_adds(steps, values, build, count - 1)
+    prove exact_gain(steps, count - 1, build)
+      == exact_gain(steps[..steps.size - 1], count - 1, build)
+        + step.times.value() * step.action.exact_gain(count - 1, build)
+  }
+}
+
+// Adding up an action's amounts one by one gives the same as adding them up item by item.
+proof fn worth_by_item(amounts: [Amount], values: [Integer], build: [Size]) {
+  claim totals_worth(amounts, values, build, values.size) == exact_worth(amounts, values, build)
+
+  if amounts.size > 0 {
+    worth_by_item(amounts[..amounts.size - 1], values, build)
+    last_amount_adds(amounts, values, build, values.size)
+  } else {
+    no_amounts_are_worth_nothing(amounts, values, build, values.size)
+  }
+}
+
+proof fn no_amounts_are_worth_nothing(
+  amounts: [Amount],
+  values: [Integer],
+  build: [Size],
+  count: Int,
+) {
+  require amounts.size == 0
+  claim totals_worth(amounts, values, build, count) == 0
+}
+
+proof fn last_amount_adds(amounts: [Amount], values: [Integer], build: [Size], count: Int) {
+  require amounts.size > 0, 0 <= count <= values.size
+
+  spec amount = amounts[amounts.size - 1]
+  claim totals_worth(amounts, values, build, count)
+    == totals_worth(amounts[..amounts.size - 1], values, build, count)
+      + if amount.item < count { values[amount.item].value() * amount.exact(build) } else { 0 }
+
+  if count > 0 {
+    last_amount_adds(amounts, values, build, count - 1)
+    prove exact_total(amounts, count - 1, build)
+      == exact_total(amounts[..amounts.size - 1], count - 1, build)
+        + if amount.item == count - 1 { amount.exact(build) } else { 0 }
+  }
+}
