@@ -99,7 +99,9 @@ pub fn Amount.count(self, build: [Size]) -> Integer {
   claim result.value() == @exact(build)
 
   var millionths = Integer.from_int(0)
-  for change in @changes {
+  for at, change in @changes {
+    invariant millionths.value() == exact_change(@changes[..at], build)
+
     if build.has(change.perk) { millionths = millionths.add(change.millionths) }
   }
 

@@ -137,13 +137,7 @@ proof fn bound_grows(
     <= direction * (worth + values[amounts[at].item].value() * amounts[at].exact_plus(millionths))
 
   spec amount = amounts[at]
-  spec value = values[amount.item].value()
-  prove value > 0
   prove direction * amount.exact(build) <= direction * amount.exact_plus(millionths)
-  prove direction * (value * amount.exact(build))
-    <= direction * (value * amount.exact_plus(millionths))
-  prove exact_worth(amounts[..at + 1], values, build)
-    == exact_worth(amounts[..at], values, build) + value * amount.exact(build)
 }
 
 // The same, for what the changes add up to. Of a run of perks that all exclude each other, only the

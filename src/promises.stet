@@ -23,8 +23,6 @@ pub proof fn replay_stays_at_or_above_zero(
 
   spec step = exploit.steps[at]
   spec held = exploit.inventory[item].value() + exact_gain(exploit.steps[..at], item, exploit.build)
-  prove step.is_affordable(held, item, exploit.build)
-  prove step.times.value() > 0
   affordable_stays_at_or_above_zero(step, held, item, exploit.build, done)
 }
 
@@ -40,12 +38,10 @@ proof fn affordable_stays_at_or_above_zero(
     0 <= done <= step.times.value()
   claim held + done * step.action.exact_gain(item, build) >= 0
 
-  total_is_not_negative(step.action.costs, item, build)
+  // Paying for an action leaves zero or more, and its yields only add to that.
   total_is_not_negative(step.action.yields, item, build)
+  total_is_not_negative(step.action.costs, item, build)
   total_is_not_negative(step.action.tools, item, build)
-  spec before = max(done - 1, 0)
-  prove held + before * step.action.exact_gain(item, build) - step.action.exact_need(item, build)
-    >= 0
 }
 
 proof fn total_is_not_negative(amounts: [Amount], item: Int, build: [Size]) {
@@ -64,6 +60,8 @@ pub proof fn clean_game_has_no_loop(
   claim not is_loop(game, steps, build)
 
   spec values = valuation.values_for(build)
+
+  // Under these values a loop's gains would be worth something, but none of its steps can profit.
   prove shows_no_profit(values, game, build)
   if is_loop(game, steps, build) {
     steps_make_no_profit(steps, values, build)
@@ -93,10 +91,7 @@ proof fn gains_are_worth_something(steps: [Step], values: [Integer], build: [Siz
     gains_worth(steps, values, build, count) > 0
   }
 
-  if count > 0 {
-    gains_are_worth_something(steps, values, build, count - 1)
-    prove values[count - 1].value() > 0 and exact_gain(steps, count - 1, build) >= 0
-  }
+  if count > 0 { gains_are_worth_something(steps, values, build, count - 1) }
 }
 
 proof fn steps_make_no_profit(steps: [Step], values: [Integer], build: [Size]) {
@@ -109,17 +104,11 @@ proof fn steps_make_no_profit(steps: [Step], values: [Integer], build: [Size]) {
   if steps.last() is some(step) {
     steps_make_no_profit(steps[..steps.size - 1], values, build)
     last_step_adds(steps, values, build, values.size)
+
+    // So the last step adds its action's profit, once for each time that it's taken.
     worth_by_item(step.action.yields, values, build)
     worth_by_item(step.action.costs, values, build)
-    prove step.times.value() * exact_profit(step.action, values, build) <= 0
-  } else {
-    no_steps_gain_nothing(steps, values, build, values.size)
   }
-}
-
-proof fn no_steps_gain_nothing(steps: [Step], values: [Integer], build: [Size], count: Int) {
-  require steps.size == 0
-  claim gains_worth(steps, values, build, count) == 0
 }
 
 proof fn last_step_adds(steps: [Step], values: [Integer], build: [Size], count: Int) {
@@ -147,19 +136,7 @@ proof fn worth_by_item(amounts: [Amount], values: [Integer], build: [Size]) {
   if amounts.size > 0 {
     worth_by_item(amounts[..amounts.size - 1], values, build)
     last_amount_adds(amounts, values, build, values.size)
-  } else {
-    no_amounts_are_worth_nothing(amounts, values, build, values.size)
   }
-}
-
-proof fn no_amounts_are_worth_nothing(
-  amounts: [Amount],
-  values: [Integer],
-  build: [Size],
-  count: Int,
-) {
-  require amounts.size == 0
-  claim totals_worth(amounts, values, build, count) == 0
 }
 
 proof fn last_amount_adds(amounts: [Amount], values: [Integer], build: [Size], count: Int) {
@@ -170,10 +147,5 @@ proof fn last_amount_adds(amounts: [Amount], values: [Integer], build: [Size], c
     == totals_worth(amounts[..amounts.size - 1], values, build, count)
       + if amount.item < count { values[amount.item].value() * amount.exact(build) } else { 0 }
 
-  if count > 0 {
-    last_amount_adds(amounts, values, build, count - 1)
-    prove exact_total(amounts, count - 1, build)
-      == exact_total(amounts[..amounts.size - 1], count - 1, build)
-        + if amount.item == count - 1 { amount.exact(build) } else { 0 }
-  }
+  if count > 0 { last_amount_adds(amounts, values, build, count - 1) }
 }
