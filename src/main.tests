@@ -100,6 +100,19 @@ test "values that depend on perks are given case by case" with scenarios {
   })
 }
 
+const riverwood: [u8] = embed "../examples/riverwood.txt"
+
+test "the example has a loop until Smelter excludes both trading perks" with scenarios {
+  text = riverwood.utf8_lossy()
+  with_tool(() => {
+    expect run_command("", input: text).stdout
+      .contains("Perks: Haggler, Smelter\nStart with: 54 gold, 1 hammer\n")
+    expect run_command("", input: text + "exclusive Haggler, Smelter").stdout
+      .contains("Perks: Regular, Smelter\n")
+    expect run_command("", input: text + "exclusive Haggler, Regular, Smelter").exit_code == 0
+  })
+}
+
 test "bad input gets no verdict" with scenarios {
   with_tool(() => {
     expect run_command("", input: jeweler + "sell ore: 1 oar -> 9 gold") == CommandResult {

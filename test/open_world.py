@@ -98,8 +98,8 @@ def with_dilemmas(world, count):
     return world
 
 
-def with_generous_perk(world):
-    world.perks["Prodigy"] = [("craft", f"school{n}", "yields", 35) for n in range(8)]
+def with_bonus(world, verb, percent):
+    world.perks["Prodigy"] = [(verb, f"school{n}", "yields", percent) for n in range(8)]
     return world
 
 
@@ -189,7 +189,9 @@ def run(title, world, exit_code):
 if __name__ == "__main__":
     for seed in range(3):
         run("balanced", open_world(seed, 400), 0)
-        run("one perk too many", with_generous_perk(open_world(seed, 400)), 1)
+        run("one perk too many", with_bonus(open_world(seed, 400), "craft", 35), 1)
+    run("just short of a loop", with_bonus(open_world(0, 400), "sell", 5), 0)
+    run("just a loop", with_bonus(open_world(0, 400), "sell", 6), 1)
     run("dilemmas", with_dilemmas(open_world(0, 400), 4), 0)
     run("balanced tangle", tangle(0, 80, 240, 100), 0)
     run("leaky tangle", tangle(0, 80, 240, 104), 1)
