@@ -17,3 +17,15 @@ SPEC.md doesn't say how perks work, and a clean verdict only holds for a game th
 4. A clean verdict comes with values that prove it: whichever perks I may take, every item is worth more than nothing, and no action makes a profit.
 5. Every valid game gets one of the two verdicts, and it's exact, however thin the margin or large the numbers.
 6. A mistake in my file is refused with its line number. It's never skipped, since that could hide a loop.
+
+## Other rules
+
+- Names are compared exactly, including their case, but a run of spaces counts as one. They can't contain `,` `:` `;` `[` `]` or `->`, and a tag is one word.
+- A comment is a line that begins with `#`, or whatever follows a `#` that has a space on each side. So `Sword #2` is a name.
+- A file with no actions is refused, and so is an effect that matches nothing. Either would look like a clean game.
+- A percentage has at most four decimal places. `nearest` rounds a half up.
+- Perks never change an action's tools, and a tool is needed on top of any of the same item that the action costs.
+- The player can take any set of perks that has no two rivals, and doesn't have to take a perk that has a penalty.
+- An exploit has no perk that could be dropped by itself and still leave a loop. It isn't always the shortest exploit or the most profitable, and what it gains needn't be money.
+- The starting inventory is the least that the printed order needs. The order aims to need only money and tools.
+- The values are one proof among many, and aren't suggested prices.
