@@ -22,7 +22,7 @@ SPEC.md doesn't say how perks work, and a clean verdict only holds for a game th
 
 - Names are compared exactly, including their case, but a run of spaces counts as one. They can't contain `,` `:` `;` `[` `]` or `->`, and a tag is one word.
 - A comment is a line that begins with `#`, or whatever follows a `#` that has a space on each side. So `Sword #2` is a name.
-- A file with no actions is refused, and so is an effect that matches nothing. Either would look like a clean game.
+- A file with no actions or no items is refused, and so is an effect that matches nothing. Each would look like a clean game.
 - A percentage has at most four decimal places. `nearest` rounds a half up.
 - Perks never change an action's tools, and a tool is needed on top of any of the same item that the action costs.
 - The player can take any set of perks that has no two rivals, and doesn't have to take a perk that has a penalty.

@@ -42,6 +42,8 @@ pub fn read(input: [u8]) -> Game {
     fail Mistake { line: none, message: "there are no actions to search" }
   }
 
+  if reader.game.items.is_empty() { fail Mistake { line: none, message: "there are no items" } }
+
   reader.game.group_rivals()
   take reader.game
 }

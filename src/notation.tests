@@ -71,8 +71,11 @@ test "a line that can't be read is refused" {
   expect read([10, 255]) fails Mistake { line: 2, .. }
 }
 
-test "a file with no actions isn't called clean" {
-  expect read(each("", "items gold")) fails Mistake { line: none, .. }
+test "a file with no actions or no items isn't called clean" {
+  expect read(each("", "items gold", "craft air: nothing -> nothing")) fails Mistake {
+    line: none,
+    ..,
+  }
 }
 
 const market = """
