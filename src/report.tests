@@ -1,0 +1,69 @@
+import ./audit
+import ./notation
+import ./search
+import ./toy { Toy }
+
+fn report_on(text: Str) -> Text {
+  game = notation.read(text)
+  write(game, search.judge(game))
+}
+
+// Holds the printed verdict to the model, and returns what kind it was.
+fn try_toy(seed: u64) -> Text {
+  toy = Toy(seed)
+  report = report_on(toy.written())
+  if report.starts_with("Exploit") {
+    if audit.replay(toy, report).is_empty() { "no perks" } else { "perks" }
+  } else {
+    if audit.verify(toy, report) == 1 { "one table" } else { "several tables" }
+  }
+}
+
+test "a printed verdict stands up in the model" (seed: u64) { _ = try_toy(seed) }
+
+test "the model's games reach every kind of verdict" {
+  set_time_limit(120s)
+  var kinds = Map<Text, Int>()
+  for seed in 0..3000 { kinds.increment(try_toy(u64(seed))) }
+  expect kinds.size == 4 and kinds.all((_, count) => count >= 50)
+}
+
+test "a later case lists how it differs from the first, and not from the one before" {
+  game = notation.read("""
+    items gold, gem
+    buy gem: 10 gold -> 1 gem
+    perk A: buy costs -1
+    perk B: buy costs -1
+    """)
+
+  (cheap, dear) = ([2, 7].map(Integer.from_int), [2, 16].map(Integer.from_int))
+  valuation = Valuation.split(
+    0,
+    :split(1, :values(dear), :values(cheap)),
+    :split(1, :values(cheap), :values(dear)),
+  )
+  expect write(game, :clean(valuation)) == """
+    No loop exists. No action makes a profit under these values, in gold.
+    They depend on the player's perks. Every legal choice falls in one of 4 cases.
+
+    Case 1, without A, without B:
+      gold  1
+      gem   8
+
+    Case 2, without A, with B: as case 1, but
+      gem  7/2  about 3.50
+
+    Case 3, with A, without B: as case 1, but
+      gem  7/2  about 3.50
+
+    Case 4, with A, with B: as case 1.
+
+    """
+}
+
+test "a value that's too large for a float is still printed exactly" {
+  huge = "1" + "0".repeat(400)
+  report =
+    report_on("items gold, gem\nbuy gem: {huge} gold -> 3 gem\nsell gem: 3 gem -> {huge} gold")
+  expect report.lines().last() == "  gem   {huge}/3"
+}
