@@ -142,7 +142,8 @@ fn Case.covers(self, build: [Text]) -> Bool {
 fn cases_in(toy: Toy, report: Str) -> List<Case> {
   paragraphs = report.split_text("\n\n").list()
   [claimed, scope] = paragraphs[0].lines() else panic("the heading has two lines")
-  expect claimed == "No loop exists. No action makes a profit under these values, in {toy.money()}."
+  expect claimed
+    == "No loop exists. No action makes a profit under these values, in {items[toy.money]}."
   if paragraphs.size == 2 {
     expect scope == "They hold for every legal choice of perks."
     return [Case { values: values_in(paragraphs[1].lines()) }]
@@ -173,14 +174,14 @@ pub fn verify(toy: Toy, report: Str) -> Int {
   cases = cases_in(toy, report)
   builds = all_builds().filter(build => toy.allows(build))
   for case in cases {
-    expect case.values[item_named(toy.money())] == Fraction { numerator: 1, denominator: 1 }
+    expect case.values[toy.money] == Fraction { numerator: 1, denominator: 1 }
     expect builds.any(build => case.covers(build))
   }
 
   for build in builds {
     [case] = cases.filter(each => each.covers(build)) else panic("{build} isn't in just one case")
-    for action in toy.action_names() {
-      expect scaled_profit(toy.trade(action, build), case.values) <= 0
+    for recipe in toy.recipes {
+      expect scaled_profit(toy.trade(recipe.name, build), case.values) <= 0
     }
   }
 

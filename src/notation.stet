@@ -59,7 +59,7 @@ fn lines_of(input: [u8]) -> List<Line> {
       fail Mistake { line: number, message: "this line has a control character" }
     }
 
-    (text, _comment) = written.words().list().join(" ").cut_text(" # ")
+    text = written.replace("\t", " ").cut_text(" # ").0.words().list().join(" ")
     if not text.is_empty() and not text.starts_with("#") { lines.push(Line { number, text }) }
   }
 

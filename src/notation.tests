@@ -1,4 +1,5 @@
 import tasks
+import ./toy { Counts, Toy, Trade, all_builds }
 
 fn stack(count: Int, item: Size, rounding: Rounding = :down) -> Amount {
   Amount { item, base: Integer.from_int(count), rounding }
@@ -39,6 +40,11 @@ test "reads items and actions, in any order" {
 
 test "reads a file from Windows" {
   expect read("\u{feff}" + smithy.replace("\n", "\r\n")) == read(smithy)
+}
+
+test "a comment may be empty, and needs a space on each side of its mark" {
+  expect read("items a, b # \nitems c\t#\t\nitems d #\nitems e# f\nsell a: 1 a -> 1 b # ").items
+    == ["a", "b", "c", "d #", "e# f"]
 }
 
 test "a count can be of any size" {
@@ -147,6 +153,44 @@ test "other mistakes about perks are refused" {
   expect refusal(each("round up", "round costs even", "round tools up"))
     .starts_with("3: expected 'round'")
   expect refusal("round costs up\nround costs down") == "4: the rounding of costs is set twice"
+}
+
+fn counts_of(game: Game, amounts: [Amount], build: [Size]) -> Counts {
+  toy.items.map(name => {
+    amounts
+      .filter(amount => game.items[amount.item] == name)
+      .sum(amount => amount.count(build).to_int() else panic("too large for the model"))
+  })
+}
+
+// The verdict's check can't see a misreading, and one that leaves the verdict as it was in this
+// game would change it in another. So this compares the amounts themselves.
+fn expect_to_read_as_modeled(seed: u64, scale: Int) {
+  model = Toy(seed, scale)
+  game = read(model.written(seed))
+  expect game.items[0] == toy.items[model.money] and game.items.sorted() == toy.items.sorted()
+  expect game.perks.map(perk => perk.name).sorted() == toy.perks.sorted()
+  expect game.actions.map(action => action.name).sorted()
+    == model.recipes.map(recipe => recipe.name).sorted()
+
+  for names in all_builds() {
+    build = List
+      .filled_by(game.perks.size, perk => Size(perk))
+      .filter(perk => names.has(game.perks[perk].name))
+    expect game.allows(build) == model.allows(names)
+    for action in game.actions {
+      expect model.trade(action.name, names) == Trade {
+        costs: counts_of(game, action.costs, build),
+        yields: counts_of(game, action.yields, build),
+        tools: counts_of(game, action.tools, build),
+      }
+    }
+  }
+}
+
+// Small counts show how a half is rounded, and large ones show a percentage's last decimal place.
+test "a drawn game is read as the model means it" (seed: u64) {
+  expect_to_read_as_modeled(seed, each(1, 1_000_000))
 }
 
 test "damaged input is read or refused" (position: u16, new_byte: u8?) {

@@ -10,12 +10,17 @@ fn report_on(text: Str) -> Text {
 
 // Holds the printed verdict to the model, and returns what kind it was.
 fn try_toy(seed: u64) -> Text {
-  toy = Toy(seed)
-  report = report_on(toy.written())
+  // Rounding decides a game with small counts, and percentages decide one with larger counts.
+  toy = Toy(seed, scale: if seed % 3 == 0 { 1 } else { 8 })
+  report = report_on(toy.written(seed))
   if report.starts_with("Exploit") {
     if audit.replay(toy, report).is_empty() { "no perks" } else { "perks" }
   } else {
-    if audit.verify(toy, report) == 1 { "one table" } else { "several tables" }
+    match audit.verify(toy, report) {
+      1 => "one table"
+      2 => "two tables"
+      else => "more tables"
+    }
   }
 }
 
@@ -25,7 +30,7 @@ test "the model's games reach every kind of verdict" {
   set_time_limit(120s)
   var kinds = Map<Text, Int>()
   for seed in 0..3000 { kinds.increment(try_toy(u64(seed))) }
-  expect kinds.size == 4 and kinds.all((_, count) => count >= 50)
+  expect kinds.size == 5 and kinds.all((_, count) => count >= 50)
 }
 
 test "a later case lists how it differs from the first, and not from the one before" {

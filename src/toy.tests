@@ -1,11 +1,13 @@
-// A plain model of small games, written from README.md. It calls none of the program's arithmetic.
+// A plain model of small games, written from README.md and NOTES.md. It calls none of the program's
+// code, and its games use every part of the notation.
 import random
 
-const item_count = 4
-const perk_count = 5
+// Some names look like another name, a count, a comment or a word of the notation.
+pub const items: List<Text> = ["gold", "Sword", "Sword #2", "2 épées +1"]
+pub const perks: List<Text> = ["Haggler", "haggler", "Iron Will", "with care", "perk #5"]
 
-pub const items: List<Text> = ["i0", "i1", "i2", "i3"]
-pub const perks: List<Text> = ["p0", "p1", "p2", "p3", "p4"]
+const verbs: List<Text> = ["craft", "buy", "sell", "salvage", "gather"]
+const labels: List<Text> = ["gather", "weapons", "rare"]  // the tags that have to be declared
 
 // How many of each item, in the order of `items`.
 pub type Counts = List<Int>
@@ -13,86 +15,91 @@ pub type Counts = List<Int>
 // An action as one build plays it.
 pub data Trade { costs: Counts, yields: Counts, tools: Counts }
 
-pub data ToyEffect { perk: Int, action: Int, is_yield: Bool, percent: Int, flat: Int }
-pub data ToyAction { costs: List<Int>, yields: List<Int>, tool: Int? }
-pub data Toy { actions: List<ToyAction>, effects: List<ToyEffect>, rivals: List<(Int, Int)> }
+pub type Side = costs | yields
+pub type Rounding = down | nearest | up
+pub type Bonus = flat(Int) | percent(ten_thousandths: Int)
 
-// Draws actions that lose a little, so that perks often decide the verdict.
-pub fn Toy.new(seed: u64) -> Toy {
-  var rng = random.new(seed), toy = Toy { actions: [], effects: [], rivals: [] }
-  worth = List.filled_by(item_count, _ => 1 + rng.below(3))
-  for _ in 0..4 + rng.below(4) {
-    var costs = List.filled(item_count, 0), yields = List.filled(item_count, 0)
-    for _ in 0..=rng.below(2) { costs[rng.below(item_count)] = 2 + rng.below(6) }
-    made = rng.below(item_count)
-    spent = List.filled_by(item_count, item => costs[item] * worth[item]).sum()
-    yields[made] = max(1, spent * (65 + rng.below(45)) / 100 / worth[made])
-    if rng.below(8) == 0 { yields[rng.below(item_count)] += 1 }
-    toy.actions.push(ToyAction {
-      costs,
-      yields,
-      tool: if rng.below(5) == 0 { rng.below(item_count) } else { none },
-    })
-  }
+pub data Stack { item: Size, count: Int }
 
-  for perk in 0..perk_count {
-    for _ in 0..=rng.below(3) {
-      is_yield = rng.below(2) == 0
-      sign = if is_yield == (rng.below(4) > 0) { 1 } else { -1 }
-      (percent, flat) = if rng.below(3) > 0 { (sign * rng.below(35), 0) } else { (0, sign) }
-      toy.effects.push(ToyEffect {
-        perk,
-        action: rng.below(toy.actions.size),
-        is_yield,
-        percent,
-        flat,
-      })
+pub data Recipe {
+  name: Text,
+  tags: List<Text>,
+  costs: List<Stack>,
+  yields: List<Stack>,
+  tools: List<Stack>,
+}
+
+pub data Effect {
+  perk: Text,
+  target: Text,
+  tags: List<Text>,
+  side: Side,
+  bonus: Bonus,
+  item: Size?,
+}
+
+pub data Toy {
+  money: Size,
+  recipes: List<Recipe>,
+  effects: List<Effect> = [],
+  exclusions: List<List<Text>> = [],
+  roundings: Map<Side, Rounding> = Map(),
+}
+
+// What a game means
+
+fn Recipe.stacks(self, side: Side) -> [Stack] {
+  if side is :costs { @costs } else { @yields }
+}
+
+fn Recipe.all_tags(self) -> List<Text> { @tags + ["{@name.cut(' ').0}"] }
+
+fn Effect.changes(self, recipe: Recipe, side: Side, item: Size) -> Bool {
+  @side == side
+    and (@item else item) == item
+    and (@target == recipe.name or recipe.all_tags().has(@target))
+    and @tags.all(tag => recipe.all_tags().has(tag))
+}
+
+fn Toy.count(self, recipe: Recipe, side: Side, stack: Stack, build: [Text]) -> Int {
+  whole = 100 * 10_000
+  var share = whole, flat = 0
+  for effect in @effects {
+    if not build.has(effect.perk) or not effect.changes(recipe, side, stack.item) { continue }
+    match effect.bonus {
+      :flat(count) => flat += count
+      :percent(ten_thousandths) => share += ten_thousandths
     }
-
-    for rival in 0..perk {
-      if rng.below(3) > 0 { toy.rivals.push((perk, rival)) }
-    }
   }
 
-  toy
-}
-
-fn listed(counts: [Int]) -> Text {
-  List
-    .filled_by(counts.size, item => "{counts[item]} i{item}")
-    .filter(part => not part.starts_with("0"))
-    .join(", ")
-}
-
-pub fn Toy.written(self) -> Text {
-  var text = "items i0, i1, i2, i3\n"
-  for index, action in @actions {
-    needs = action.tool.map(tool => "; needs 1 i{tool}") else ""
-    text.add("craft {index}: {listed(action.costs)} -> {listed(action.yields)}{needs}\n")
+  against_player: Rounding = if side is :costs { :up } else { :down }
+  rounded = match @roundings.get(side) else against_player {
+    :down => (stack.count * share).floor_div(whole)
+    :nearest => (2 * stack.count * share + whole).floor_div(2 * whole)
+    :up => (stack.count * share).ceil_div(whole)
   }
 
-  for perk in 0..perk_count {
-    effects = @effects.filter(effect => effect.perk == perk).map(effect => {
-      sign = if effect.percent + effect.flat < 0 { "" } else { "+" }
-      bonus = if effect.flat == 0 { "{effect.percent}%" } else { "{effect.flat}" }
-      "craft {effect.action} {if effect.is_yield { "yields" } else { "costs" }} {sign}{bonus}"
-    })
-
-    text.add("perk p{perk}: {effects.join("; ")}\n")
-  }
-
-  for (perk, rival) in @rivals { text.add("exclusive p{perk}, p{rival}\n") }
-  text
+  max(0, rounded + flat)
 }
 
-pub fn Toy.money(self) -> Text { items[0] }
+pub fn Toy.trade(self, name: Str, build: [Text]) -> Trade {
+  recipe = @recipes.first_where(each => each.name == name) else panic("'{name}' isn't an action")
+  nothing = List.filled(items.size, 0)
+  var trade = Trade { costs: nothing, yields: nothing, tools: nothing }
+  for stack in recipe.costs {
+    trade.costs[stack.item] = @count(recipe, :costs, stack, build)
+  }
 
-pub fn Toy.action_names(self) -> List<Text> {
-  List.filled_by(@actions.size, action => "craft {action}")
+  for stack in recipe.yields {
+    trade.yields[stack.item] = @count(recipe, :yields, stack, build)
+  }
+
+  for stack in recipe.tools { trade.tools[stack.item] = stack.count }
+  trade
 }
 
 pub fn Toy.allows(self, build: [Text]) -> Bool {
-  not @rivals.any(((perk, rival)) => build.has(perks[perk]) and build.has(perks[rival]))
+  @exclusions.all(group => group.count(perk => build.has(perk)) <= 1)
 }
 
 // Returns every set of perks, whether it's legal or not.
@@ -102,24 +109,155 @@ pub fn all_builds() -> List<List<Text>> {
   builds
 }
 
-pub fn Toy.trade(self, name: Str, build: [Text]) -> Trade {
-  action = @action_names().find(name) else panic("'{name}' isn't one of the toy's actions")
-  Trade {
-    costs: List.filled_by(item_count, item => @count(action, false, item, build)),
-    yields: List.filled_by(item_count, item => @count(action, true, item, build)),
-    tools: List.filled_by(item_count, item => Int(@actions[action].tool == item)),
+// Drawing a game
+
+// Draws actions that lose a little, so that perks often decide the verdict. They cost a few times
+// `scale` of each ingredient.
+pub fn Toy.new(seed: u64, scale: Int = 1) -> Toy {
+  var rng = random.new(seed)
+  var toy = Toy { money: rng.below(items.size), recipes: [] }
+  worth = items.map(_ => rng.between(1, 3))
+  for index in 0..rng.between(4, 7) {
+    var recipe = draw_recipe(edit rng, index, worth, scale)
+
+    // An action that nearly undoes the one before leaves so little room that values depend on
+    // perks.
+    if index % 2 == 1 and rng.chance(0.8) {
+      undone = toy.recipes[index - 1]
+      recipe.costs = undone.yields.map(stack => Stack { ..stack, count: 4 * stack.count })
+      recipe.yields = undone.costs.map(stack => Stack { ..stack, count: 3 * stack.count })
+    }
+
+    toy.recipes.push(recipe)
+  }
+
+  is_gentle = rng.chance(0.6)
+  for perk in perks {
+    for _ in 0..rng.between(1, 3) {
+      toy.effects.push(draw_effect(edit rng, perk, toy.recipes, is_gentle))
+    }
+  }
+
+  for _ in 0..rng.below(6) { toy.exclusions.push(rng.sample(perks, rng.between(2, 5))) }
+  for side in Side.all {
+    if rng.chance(0.4) { toy.roundings[side] = pick(edit rng, Rounding.all) }
+  }
+
+  toy
+}
+
+fn pick<T: Copy>(edit rng: random.Rng, choices: [T]) -> T { choices[rng.below(choices.size)] }
+
+fn draw_stacks(edit rng: random.Rng, size: Size, low: Int, high: Int) -> List<Stack> {
+  chosen = rng.sample(List.filled_by(items.size, item => Size(item)), size)
+  chosen.map(item => Stack { item, count: rng.between(low, high) })
+}
+
+fn draw_recipe(edit rng: random.Rng, index: Int, worth: [Int], scale: Int) -> Recipe {
+  var costs = draw_stacks(edit rng, rng.between(1, 2), 2 * scale, 7 * scale)
+  var yields = draw_stacks(edit rng, if rng.chance(0.25) { 2 } else { 1 }, 0, 1)
+  spent = costs.sum(stack => stack.count * worth[stack.item])
+  yields[0].count = max(1, spent * rng.between(78, 102) / 100 / worth[yields[0].item])
+  if index > 1 and rng.chance(0.02) { yields.clear() }
+  if index > 1 and rng.chance(0.01) { costs.clear() }
+
+  Recipe {
+    name: "{pick(edit rng, verbs)} {items[index % items.size]}{" again".repeat(index / items.size)}",
+    tags: rng.sample(labels + ["sell"], rng.below(3)),
+    costs,
+    yields,
+    tools: draw_stacks(edit rng, if rng.chance(0.2) { rng.between(1, 2) } else { 0 }, 1, 2),
   }
 }
 
-fn Toy.count(self, action: Int, is_yield: Bool, item: Int, build: [Text]) -> Int {
-  base = if is_yield { @actions[action].yields[item] } else { @actions[action].costs[item] }
-  if base == 0 { return 0 }
-  effects = @effects.filter(
-    effect => effect.action == action
-      and effect.is_yield == is_yield
-      and build.has(perks[effect.perk])
-  )
-  hundredths = base * (100 + effects.sum(effect => effect.percent))
-  rounded = if is_yield { hundredths.floor_div(100) } else { hundredths.ceil_div(100) }
-  max(0, rounded + effects.sum(effect => effect.flat))
+// Draws an effect that matches at least one amount, and is usually a help. A gentle one is seldom
+// enough to make a loop by itself.
+fn draw_effect(edit rng: random.Rng, perk: Str, recipes: [Recipe], is_gentle: Bool) -> Effect {
+  side = pick(edit rng, Side.all)
+  recipe = pick(edit rng, recipes.filter(each => not each.stacks(side).is_empty()))
+  sign = if (side is :yields) == rng.chance(0.7) { 1 } else { -1 }
+  bonus: Bonus = match rng.below(20) {
+    _ if is_gentle => :percent(sign * 10_000 * rng.between(8, 16))
+    0..=5 => :flat(sign)
+    6..=11 => :percent(sign * 10_000 * rng.below(35))
+    12..=14 => :percent(sign * 125_000 * rng.below(5))  // These often leave exactly half an item.
+    15..=18 => :percent(sign * rng.below(350_000))
+    else => if rng.chance(0.5) { :flat(sign * 9) } else { :percent(sign * 1_500_000) }
+  }
+
+  Effect {
+    perk,
+    target: if rng.chance(0.7) { recipe.name } else { pick(edit rng, recipe.all_tags()) },
+    tags: rng.sample(recipe.all_tags(), min(rng.below(3), recipe.all_tags().size)),
+    side,
+    bonus,
+    item: if rng.chance(0.3) { pick(edit rng, recipe.stacks(side)).item } else { none },
+  }
 }
+
+// Writing a game down
+
+fn bracketed(tags: [Text]) -> Text {
+  if tags.is_empty() { "" } else { " [{tags.join(", ")}]" }
+}
+
+fn listed(stacks: [Stack]) -> Text {
+  if stacks.is_empty() { return "nothing" }
+  stacks.map(stack => "{stack.count} {items[stack.item]}").join(", ")
+}
+
+fn Recipe.written(self) -> Text {
+  needs = if @tools.is_empty() { "" } else { "; needs {listed(@tools)}" }
+  "{@name}{bracketed(@tags)}: {listed(@costs)} -> {listed(@yields)}{needs}"
+}
+
+fn Bonus.written(self) -> Text {
+  match self {
+    :flat(count) => "{if count < 0 { "-" } else { "+" }}{count.abs()}"
+    :percent(share) => {
+      var digits = "{share.abs() / 10_000}.{(share.abs() % 10_000).zero_pad(4)}"
+      while digits.ends_with("0") { _ = digits.pop() }
+      "{if share < 0 { "-" } else { "+" }}{digits.trim_suffix(".")}%"
+    }
+  }
+}
+
+fn Effect.written(self) -> Text {
+  item = @item.map(id => " {items[id]}") else ""
+  "{@target}{bracketed(@tags)} {@side.name} {@bonus.written()}{item}"
+}
+
+// Returns the game's lines in an order that the seed picks, with comments and blank lines.
+pub fn Toy.lines(self, seed: u64) -> List<Text> {
+  var rng = random.stream(seed, 1)
+  var goods = items.filter(item => item != items[@money])
+  rng.shuffle(edit goods)
+
+  var lines = @recipes.map(recipe => recipe.written())
+  lines.extend([
+    "items {goods[0]}, {goods[1]}",
+    "tags {labels[0]}",
+    "tags {labels[1..].join(", ")}",
+  ])
+  lines.extend(["", "#craft coin: nothing -> 1 gold", "# exclusive {perks.join(", ")}"])
+  for side, rounding in @roundings { lines.push("round {side.name} {rounding.name}") }
+  for group in @exclusions { lines.push("exclusive {group.join(", ")}") }
+  for perk in perks {
+    effects = @effects.filter(effect => effect.perk == perk).map(effect => effect.written())
+    lines.push("perk {perk}: {effects.join("; ")}")
+  }
+
+  rng.shuffle(edit lines)
+  other_items = lines.find_where(line => line.starts_with("items")) else panic("it was just added")
+  lines.insert(rng.below(other_items + 1), "items {items[@money]}, {goods[2]}")
+  lines.map(line => match rng.below(12) {
+    0 => " {line.replace(" ", " \t ")} "
+    1 => line.replace(", ", ",").replace("; ", ";").replace(": ", ":").replace(" -> ", "->")
+    2 => "{line} # , 9 gold; sell yields +9"
+    3 => "{line} # "
+    4 => "{line}\r"
+    else => line
+  })
+}
+
+pub fn Toy.written(self, seed: u64) -> Text { @lines(seed).join("\n") }
