@@ -50,7 +50,12 @@ fn play(trade: Trade, times: Int, take held: Counts) -> Counts? {
   held
 }
 
-// Plays an exploit as it's printed, and returns its perks.
+fn runs_short(steps: [(Trade, Int)], take held: Counts) -> Bool {
+  for (trade, times) in steps { held = play(trade, times, held) else return true }
+  false
+}
+
+// Plays an exploit as it's printed, sees that it can't start from any less, and returns its perks.
 pub fn replay(toy: Toy, report: Str) -> List<Text> {
   ["Exploit found.", heading, steps, ending] =
     report.split_text("\n\n").list() else panic("an exploit has four paragraphs")
@@ -67,7 +72,7 @@ pub fn replay(toy: Toy, report: Str) -> List<Text> {
   expect toy.allows(build)
 
   start = counts_in(between(start_line, "Start with: "))
-  var held = copy start
+  var held = copy start, played = List<(Trade, Int)>()
   for index, step in steps.lines().chunks(3).list() {
     (action, how_often) = between(step[0], "{index + 1}. ").cut_text(", ")
     times = if how_often == "once" { 1 } else { number(between(how_often else "", "", " times")) }
@@ -75,6 +80,13 @@ pub fn replay(toy: Toy, report: Str) -> List<Text> {
     expect times > 0 and trade_in(between(step[1], "   each time: ")) == trade
     held = play(trade, times, held) else panic("the player runs short in step {index + 1}")
     expect counts_in(between(step[2], "   you have:  ")) == held
+    played.push((trade, times))
+  }
+
+  for item, count in start {
+    var less = copy start
+    less[item] -= 1
+    expect count == 0 or runs_short(played, less)
   }
 
   extra = List.filled_by(items.size, item => held[item] - start[item])
@@ -141,11 +153,12 @@ fn Case.covers(self, build: [Text]) -> Bool {
 
 fn cases_in(toy: Toy, report: Str) -> List<Case> {
   paragraphs = report.split_text("\n\n").list()
-  [claimed, scope] = paragraphs[0].lines() else panic("the heading has two lines")
+  (claimed, scope) = paragraphs[0].cut('\n')
   expect claimed
     == "No loop exists. No action makes a profit under these values, in {items[toy.money]}."
   if paragraphs.size == 2 {
-    expect scope == "They hold for every legal choice of perks."
+    expect (scope else "")
+      == if toy.effects.is_empty() { "" } else { "They hold for every legal choice of perks." }
     return [Case { values: values_in(paragraphs[1].lines()) }]
   }
 

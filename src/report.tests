@@ -14,7 +14,19 @@ fn try_toy(seed: u64) -> Text {
   toy = Toy(seed, scale: if seed % 3 == 0 { 1 } else { 8 })
   report = report_on(toy.written(seed))
   if report.starts_with("Exploit") {
-    if audit.replay(toy, report).is_empty() { "no perks" } else { "perks" }
+    build = audit.replay(toy, report)
+
+    // Without any one of the perks, there have to be values that the model finds no profit under.
+    for dropped in build {
+      weaker = toy.fixed_at(build.filter(perk => perk != dropped))
+      expect audit.verify(weaker, report_on(weaker.written(seed))) == 1
+    }
+
+    match build.size {
+      0 => "no perks"
+      1 => "one perk"
+      else => "more perks"
+    }
   } else {
     match audit.verify(toy, report) {
       1 => "one table"
@@ -30,7 +42,7 @@ test "the model's games reach every kind of verdict" {
   set_time_limit(120s)
   var kinds = Map<Text, Int>()
   for seed in 0..3000 { kinds.increment(try_toy(u64(seed))) }
-  expect kinds.size == 5 and kinds.all((_, count) => count >= 50)
+  expect kinds.size == 6 and kinds.all((_, count) => count >= 50)
 }
 
 test "a later case lists how it differs from the first, and not from the one before" {

@@ -102,6 +102,24 @@ pub fn Toy.allows(self, build: [Text]) -> Bool {
   @exclusions.all(group => group.count(perk => build.has(perk)) <= 1)
 }
 
+// Returns a game with no perks, in which each action is as this build plays it.
+pub fn Toy.fixed_at(self, build: [Text]) -> Toy {
+  Toy {
+    money: @money,
+    recipes: @recipes.map(recipe => Recipe {
+      ..recipe,
+      costs: recipe.costs.map(stack => Stack {
+        ..stack,
+        count: @count(recipe, :costs, stack, build),
+      }),
+      yields: recipe.yields.map(stack => Stack {
+        ..stack,
+        count: @count(recipe, :yields, stack, build),
+      }),
+    }),
+  }
+}
+
 // Returns every set of perks, whether it's legal or not.
 pub fn all_builds() -> List<List<Text>> {
   var builds: List<List<Text>> = [[]]
@@ -244,7 +262,7 @@ pub fn Toy.lines(self, seed: u64) -> List<Text> {
   for group in @exclusions { lines.push("exclusive {group.join(", ")}") }
   for perk in perks {
     effects = @effects.filter(effect => effect.perk == perk).map(effect => effect.written())
-    lines.push("perk {perk}: {effects.join("; ")}")
+    if not effects.is_empty() { lines.push("perk {perk}: {effects.join("; ")}") }
   }
 
   rng.shuffle(edit lines)
