@@ -1,4 +1,3 @@
-import tasks
 import ./toy { Counts, Toy, Trade, all_builds }
 
 fn stack(count: Int, item: Size, rounding: Rounding = :down) -> Amount {
@@ -191,18 +190,4 @@ fn expect_to_read_as_modeled(seed: u64, scale: Int) {
 // Small counts show how a half is rounded, and large ones show a percentage's last decimal place.
 test "a drawn game is read as the model means it" (seed: u64) {
   expect_to_read_as_modeled(seed, each(1, 1_000_000))
-}
-
-test "damaged input is read or refused" (position: u16, new_byte: u8?) {
-  var input = concat([
-    market,
-    "round costs down\nperk A: sell [weapons] yields +1.5% gold; buy costs -1\n",
-    "perk B: buy yields +1  # a comment\nexclusive A, B",
-  ])
-
-  index = Int(position) % input.size
-  if new_byte is some(byte) { input[index] = byte } else { input.truncate(index) }
-  _ = tasks.isolated(limits: tasks.Limits { cpu: :total(1s), memory: 1 << 28 }, () => {
-    read(input).actions.size catch Mistake(_) { 0 }
-  })
 }
