@@ -77,14 +77,39 @@ pub fn Game.allows(self, build: [Size]) -> Bool {
   build.all(perk => perk < @perks.size and not @perks[perk].rivals.any(rival => build.has(rival)))
 }
 
-// Puts the changes of perks that exclude each other side by side. That alters no amount, but it
-// lets src/profit.stet bound them tightly.
+// The two lists have the same items, and the same counts of them under every build.
+pub spec fn are_alike(these: [Amount], those: [Amount]) -> Bool {
+  these.size == those.size and every at, amount in these {
+    amount.item == those[at].item
+      and every build: List<Size> { amount.exact(build) == those[at].exact(build) }
+  }
+}
+
+pub spec fn Action.is_like(self, other: Action) -> Bool {
+  @name == other.name
+    and are_alike(@costs, other.costs)
+    and are_alike(@yields, other.yields)
+    and @tools == other.tools
+}
+
+// Puts the changes of perks that exclude each other side by side, which lets src/profit.stet bound
+// them tightly.
 pub fn Game.group_rivals(edit self) {
+  // The verdict is checked against the game that this leaves, so it has to be the same game.
+  claim @items == old @items and @perks == old @perks and @actions.size == (old @actions).size
+  claim every at, action in @actions { action.is_like((old @actions)[at]) }
+
   leaders = List.filled_by(@perks.size, perk => min(perk, @perks[perk].rivals.min() else perk))
   for edit action in @actions {
-    for edit amount in action.costs { amount.changes.sort_by(change => leaders[change.perk]) }
-    for edit amount in action.yields { amount.changes.sort_by(change => leaders[change.perk]) }
+    sort_changes(edit action.costs, leaders)
+    sort_changes(edit action.yields, leaders)
   }
+}
+
+fn sort_changes(edit amounts: List<Amount>, leaders: [Int]) {
+  claim are_alike(amounts, old amounts)
+
+  for edit amount in amounts { amount.changes.sort_by(change => leaders[change.perk]) }
 }
 
 pub fn Amount.plus(self, millionths: Integer) -> Integer {
