@@ -1,7 +1,7 @@
 // Makes a loop fit to play: cuts its counts down, puts its steps in order, and works out what the
 // player has to start with.
 import big { Integer }
-import ./exploit { Exploit, Step, gain }
+import ./exploit { Exploit, Step, gain, least_start }
 import ./game { Game }
 
 // The first item that a game declares is its money.
@@ -58,27 +58,33 @@ fn top_up(
   panic("the exact mix makes enough of every item")
 }
 
+pub fn arrange(game: Game, take unordered: List<Step>, build: [Size]) -> Exploit {
+  claim result.starts_from_least() and result.build == build
+
+  steps = in_order(game, unordered, build)
+  inventory = List.filled_by(game.items.size, item => least_start(steps, item, build))
+  Exploit { build, inventory, steps }
+}
+
 // Any order is playable with a large enough inventory. This looks for one that needs only money and
 // tools, by always taking next the step that the player is closest to affording.
-pub fn arrange(game: Game, take unordered: List<Step>, build: [Size]) -> Exploit {
+fn in_order(game: Game, take unordered: List<Step>, build: [Size]) -> List<Step> {
   is_made = List.filled_by(game.items.size, item => {
     unordered.any(step => step.action.gain(item, build).sign() > 0)
   })
 
   var waiting = unordered, steps = List<Step>()
-  var inventory = List.filled(game.items.size, Integer.from_int(0)), held = copy inventory
+  var held = List.filled(game.items.size, Integer.from_int(0))
   while waiting.find_min_by(step => shortfall(step, held, is_made, build)) is some(next) {
     step = waiting.remove(next)
     for item in step.action.items() {
-      missing = missing_for(step, item, held, build)
-      inventory[item] = inventory[item].add(missing)
-      held[item] = held[item].add(missing).add(step.gain(item, build))
+      held[item] = held[item].add(missing_for(step, item, held, build)).add(step.gain(item, build))
     }
 
     steps.push(step)
   }
 
-  Exploit { build, inventory, steps }
+  steps
 }
 
 fn missing_for(step: Step, item: Size, held: [Integer], build: [Size]) -> Integer {

@@ -1,7 +1,7 @@
 // What the two verdicts mean for a player. Nothing here runs: these are proofs that the definitions
 // in exploit.stet and valuation.stet rule out what a designer fears.
 import big { Integer }
-import ./exploit { Exploit, Step, exact_gain, is_loop }
+import ./exploit { Exploit, Step, exact_gain, is_loop, never_runs_short }
 import ./game { Action, Amount, Game, exact_total }
 import ./profit { are_positive, exact_profit, exact_worth }
 import ./valuation { Valuation, shows_no_profit }
@@ -46,6 +46,13 @@ proof fn affordable_stays_at_or_above_zero(
 
 proof fn total_is_not_negative(amounts: [Amount], item: Int, build: [Size]) {
   claim exact_total(amounts, item, build) >= 0
+}
+
+// Whoever can play an exploit's steps in its order began with all of its starting inventory.
+pub proof fn no_smaller_inventory_will_do(exploit: Exploit, item: Size, start: Int) {
+  require exploit.starts_from_least(), item < exploit.inventory.size
+  require never_runs_short(start, exploit.steps, item, exploit.build)
+  claim start >= exploit.inventory[item].value()
 }
 
 // If a game is called clean, then no steps at all, under any legal build, gain something for

@@ -31,6 +31,7 @@ pub spec fn Verdict.is_true_of(self, game: Game) -> Bool {
 
 pub fn judge(game: Game) -> Verdict {
   claim result.is_true_of(game)
+  claim if result is :exploit(exploit) { exploit.starts_from_least() }
 
   match take explore(game, Case {}) {
     :looped(found) => {
