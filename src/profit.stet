@@ -25,6 +25,12 @@ pub spec fn are_positive(values: [Integer]) -> Bool {
   every value in values { value.value() > 0 }
 }
 
+// Returns the case that leaves no perk open, and so has just this build.
+pub fn Case.only(game: Game, build: [Size]) -> Case {
+  others = List.filled_by(game.perks.size, perk => Size(perk)).filter(perk => not build.has(perk))
+  Case { taken: build, skipped: others }
+}
+
 pub fn Case.taking(self, game: Game, perk: Size) -> Case {
   Case { taken: @taken + [perk], skipped: @skipped + game.perks[perk].rivals }
 }

@@ -66,10 +66,14 @@ pub proof fn clean_game_has_no_loop(
   require valuation.proves_clean(game), game.is_legal(build)
   claim not is_loop(game, steps, build)
 
-  spec values = valuation.values_for(build)
+  values_rule_out_loop(game, valuation.values_for(build), steps, build)
+}
+
+pub proof fn values_rule_out_loop(game: Game, values: [Integer], steps: [Step], build: [Size]) {
+  require shows_no_profit(values, game, build)
+  claim not is_loop(game, steps, build)
 
   // Under these values a loop's gains would be worth something, but none of its steps can profit.
-  prove shows_no_profit(values, game, build)
   if is_loop(game, steps, build) {
     steps_make_no_profit(steps, values, build)
     gains_are_worth_something(steps, values, build, values.size)

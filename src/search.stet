@@ -5,7 +5,7 @@
 // is real if one build can play it all, and otherwise the search splits on a perk that's in
 // dispute.
 import big { Integer }
-import ./exploit { Exploit, Step, makes_loop }
+import ./exploit { Exploit, Step, makes_loop, needs_each_perk }
 import ./game { Action, Game }
 import ./plan
 import ./profit { Case, perks_pushing, profitable_build }
@@ -31,7 +31,9 @@ pub spec fn Verdict.is_true_of(self, game: Game) -> Bool {
 
 pub fn judge(game: Game) -> Verdict {
   claim result.is_true_of(game)
-  claim if result is :exploit(exploit) { exploit.starts_from_least() }
+  claim if result is :exploit(exploit) {
+    exploit.starts_from_least() and needs_each_perk(game, exploit.build)
+  }
 
   match take explore(game, Case {}) {
     :looped(found) => {
@@ -49,16 +51,19 @@ pub fn judge(game: Game) -> Verdict {
 
 // Drops perks until there's no loop without any one of those left, so that they're all to blame.
 fn with_fewest_perks(game: Game, take found: Loop) -> Loop {
+  claim needs_each_perk(game, result.build)
+
   for dropped in found.build {
     build = found.build.filter(perk => perk != dropped)
     if makes_loop(game, found.steps, build) {
       return with_fewest_perks(game, Loop { steps: found.steps, build })
     }
 
-    skipped =
-      List.filled_by(game.perks.size, perk => Size(perk)).filter(perk => not build.has(perk))
-    if explore(game, Case { taken: build, skipped }) is :looped(other) {
-      return with_fewest_perks(game, other)
+    match take explore(game, Case.only(game, build)) {
+      :looped(other) => return with_fewest_perks(game, other)
+      :valued(valuation) => if not valuation.rules_out_loops(game, build) {
+        panic("the values that were found don't show that a perk is needed")
+      }
     }
   }
 

@@ -1,7 +1,9 @@
 // The values that come with a clean verdict, and the check that they have to pass.
 import big { Integer }
+import ./exploit { Step, has_no_loop, is_loop }
 import ./game { Game }
 import ./profit { Case, are_positive, exact_profit, profitable_build }
+import ./promises { values_rule_out_loop }
 
 // What each item is worth. That may have to depend on the player's perks.
 pub type Valuation =
@@ -36,6 +38,18 @@ pub fn Valuation.passes_check(self, game: Game) -> Bool {
   claim if result { @proves_clean(game) }
 
   @holds_in(game, Case {})
+}
+
+// Checks the values for just one build.
+pub fn Valuation.rules_out_loops(self, game: Game, build: [Size]) -> Bool {
+  claim if result { has_no_loop(game, build) }
+
+  if not game.allows(build) or not @holds_in(game, Case.only(game, build)) { return false }
+  prove every steps: List<Step> { not is_loop(game, steps, build) } by {
+    values_rule_out_loop(game, @values_for(build), steps, build)
+  }
+
+  true
 }
 
 fn Valuation.holds_in(self, game: Game, case: Case) -> Bool {

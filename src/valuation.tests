@@ -38,3 +38,10 @@ test "every item needs a value above zero" {
   expect not passes(:split(0, table_of([1, 8, each(0, -1)]), table_of([1, 10, 1])))
   expect not passes(:split(0, table_of([1, 8]), table_of([1, 10])))
 }
+
+test "values for one build needn't suit any other" {
+  game = notation.read(market)
+  expect table_of([1, 8, 1]).rules_out_loops(game, [0])
+  expect not table_of([1, 8, 1]).rules_out_loops(game, [1])
+  expect not table_of([1, each(7..=11), 1]).rules_out_loops(game, [0, 1])
+}
