@@ -120,17 +120,23 @@ pub fn Amount.plus(self, millionths: Integer) -> Integer {
   if whole.quotient.sign() < 0 { Integer.from_int(0) } else { whole.quotient }
 }
 
-pub fn Amount.count(self, build: [Size]) -> Integer {
-  claim result.value() == @exact(build)
+pub fn total_change(changes: [Change], build: [Size]) -> Integer {
+  claim result.value() == exact_change(changes, build)
 
   var millionths = Integer.from_int(0)
-  for at, change in @changes {
-    invariant millionths.value() == exact_change(@changes[..at], build)
+  for at, change in changes {
+    invariant millionths.value() == exact_change(changes[..at], build)
 
     if build.has(change.perk) { millionths = millionths.add(change.millionths) }
   }
 
-  @plus(millionths)
+  millionths
+}
+
+pub fn Amount.count(self, build: [Size]) -> Integer {
+  claim result.value() == @exact(build)
+
+  @plus(total_change(@changes, build))
 }
 
 fn total(amounts: [Amount], item: Size, build: [Size]) -> Integer {

@@ -1,6 +1,7 @@
 // Finds out whether any build lets an action make a profit, without trying every build.
 import big { Integer }
 import ./game { Action, Amount, Change, Game, exact_change }
+import ./tradeoffs
 
 // The builds that have every perk in `taken`, and none in `skipped`.
 pub data Case { taken: List<Size> = [], skipped: List<Size> = [] }
@@ -61,6 +62,7 @@ pub fn profitable_build(game: Game, action: Action, values: [Integer], case: Cas
     harmful.has(perk) or game.perks[perk].rivals.any(rival => helpful.has(rival))
   }) else return case.taken + helpful
 
+  if not tradeoffs.may_profit(game, action, values, case, helpful) { return none }
   profitable_build(game, action, values, case.taking(game, doubtful))
     else profitable_build(game, action, values, case.skipping(doubtful))
 }
@@ -84,7 +86,7 @@ pub fn perks_pushing(action: Action, sign: Int) -> List<Size> {
   perks
 }
 
-type Direction = Int where it == 1 or it == -1
+pub type Direction = Int where it == 1 or it == -1
 
 // No build in the case makes the amounts worth more than this if `direction` is 1, or less if it's
 // -1.
@@ -149,7 +151,7 @@ proof fn bound_grows(
 // The same, for what the changes add up to. Of a run of perks that all exclude each other, only the
 // strongest is counted. Without that, `profitable_build` would try every pick from every such
 // group.
-fn change_bound(game: Game, changes: [Change], case: Case, direction: Direction) -> Integer {
+pub fn change_bound(game: Game, changes: [Change], case: Case, direction: Direction) -> Integer {
   claim every build: List<Size> {
     if case.covers(game, build) {
       direction * exact_change(changes, build) <= direction * result.value()

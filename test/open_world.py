@@ -18,7 +18,7 @@ class World:
     def __init__(self):
         self.items = ["gold"]
         self.actions = {}  # name: (tag, costs, yields)
-        self.perks = {}  # name: [(verb, tag, side, percent)]
+        self.perks = {}  # name: [(verb, tag or None, side, percent)]
         self.groups = []
 
     def text(self):
@@ -30,7 +30,9 @@ class World:
         for name, (tag, costs, yields) in self.actions.items():
             lines.append(f"{name} [{tag}]: {stacks(costs)} -> {stacks(yields)}")
         for name, effects in self.perks.items():
-            written = (f"{verb} [{tag}] {side} {percent:+}%" for verb, tag, side, percent in effects)
+            written = (
+                f"{verb} {f'[{tag}]' if tag else ''} {side} {percent:+}%" for verb, tag, side, percent in effects
+            )
             lines.append(f"perk {name}: " + "; ".join(written))
         return "\n".join(lines + ["exclusive " + ", ".join(group) for group in self.groups]) + "\n"
 
@@ -38,8 +40,8 @@ class World:
         return all(sum(perk in build for perk in group) <= 1 for group in self.groups)
 
     def effects(self, name, perk):
-        target = (name.split()[0], self.actions[name][0])
-        return [effect[2:] for effect in self.perks[perk] if effect[:2] == target]
+        targets = [(name.split()[0], tag) for tag in (self.actions[name][0], None)]
+        return [effect[2:] for effect in self.perks[perk] if effect[:2] in targets]
 
     def trade(self, name, build):
         percent = Counter(costs=100, yields=100)
@@ -103,6 +105,13 @@ def with_bonus(world, verb, percent):
     return world
 
 
+def with_catches(world, count, bonus, penalty):
+    """Replaces the perks with ones that each raise what every recipe yields, and what it costs."""
+    effects = [("craft", None, "yields", bonus), ("craft", None, "costs", penalty)]
+    world.perks, world.groups = {f"Lavish {n}": effects for n in range(count)}, []
+    return world
+
+
 def tangle(seed, item_count, recipe_count, percent):
     """Anything is made from anything, and returns up to this percentage of what it cost."""
     rng, world = random.Random(seed), World()
@@ -152,6 +161,15 @@ def covers_all(cases):
     )
 
 
+def kinds_of(world, perks):
+    """Groups the perks that could stand in for each other: they do the same, and have no rivals."""
+    kinds = {}
+    for perk in perks:
+        has_rivals = any(perk in group for group in world.groups)
+        kinds.setdefault(perk if has_rivals else tuple(world.perks[perk]), []).append(perk)
+    return kinds.values()
+
+
 def audit(world, report):
     touching = {name: [perk for perk in world.perks if world.effects(name, perk)] for name in world.actions}
     cases, first, tried = [], {}, set()
@@ -165,8 +183,9 @@ def audit(world, report):
         assert list(values) == world.items and min(values.values()) > 0
         for name, (_, costs, yields) in world.actions.items():
             builds = [frozenset(perk for perk in case if case[perk])]
-            for perk in touching[name]:
-                builds += [build | {perk} for build in builds if perk not in case and world.allows(build | {perk})]
+            for kind in kinds_of(world, [perk for perk in touching[name] if perk not in case]):
+                larger = [build.union(kind[: n + 1]) for build in builds for n in range(len(kind))]
+                builds += filter(world.allows, larger)
             prices = tuple(values[item] for item in {**costs, **yields})
             for build in {build.intersection(touching[name]) for build in builds}:
                 if (name, build, prices) not in tried:
@@ -193,5 +212,8 @@ if __name__ == "__main__":
     run("just short of a loop", with_bonus(open_world(0, 400), "sell", 5), 0)
     run("just a loop", with_bonus(open_world(0, 400), "sell", 6), 1)
     run("dilemmas", with_dilemmas(open_world(0, 400), 4), 0)
+    run("bad bargains", with_catches(open_world(0, 300), 40, 5, 10), 0)
+    run("fair bargains", with_catches(open_world(0, 300), 40, 6, 5), 0)
+    run("good bargains", with_catches(open_world(0, 300), 40, 10, 5), 1)
     run("balanced tangle", tangle(0, 80, 240, 100), 0)
     run("leaky tangle", tangle(0, 80, 240, 104), 1)
