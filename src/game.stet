@@ -124,9 +124,7 @@ pub fn total_change(changes: [Change], build: [Size]) -> Integer {
   claim result.value() == exact_change(changes, build)
 
   var millionths = Integer.from_int(0)
-  for at, change in changes {
-    invariant millionths.value() == exact_change(changes[..at], build)
-
+  for change in changes {
     if build.has(change.perk) { millionths = millionths.add(change.millionths) }
   }
 

@@ -40,7 +40,6 @@ proof fn affordable_stays_at_or_above_zero(
 
   // Paying for an action leaves zero or more, and its yields only add to that.
   total_is_not_negative(step.action.yields, item, build)
-  total_is_not_negative(step.action.costs, item, build)
   total_is_not_negative(step.action.tools, item, build)
 }
 

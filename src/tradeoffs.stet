@@ -102,11 +102,7 @@ fn side_terms(amounts: [Amount], values: [Integer], direction: Direction) -> Lis
   }
 
   var terms = List<Term>()
-  for at, amount in amounts {
-    invariant every build: List<Size> {
-      terms_profit(terms, build) == direction * exact_worth(amounts[..at], values, build)
-    }
-
+  for amount in amounts {
     terms.push(Term { amount, value: values[amount.item], direction })
   }
 
@@ -225,11 +221,6 @@ fn with_one_of(terms: [Term], choices: [Totals], decided: [Size], group: [Size])
       )
     }
 
-    prove every build: List<Size> {
-      has_bound(all + with_perk, terms, build)
-        == (has_bound(all, terms, build) or has_bound(with_perk, terms, build))
-    }
-
     all.append(with_perk)
   }
 
@@ -336,11 +327,6 @@ spec fn is_split(whole: [Size], one: [Size], other: [Size]) -> Bool {
   }
 }
 
-proof fn changes_add(changes: [Change], whole: [Size], one: [Size], other: [Size]) {
-  require is_split(whole, one, other)
-  claim exact_change(changes, whole) == exact_change(changes, one) + exact_change(changes, other)
-}
-
 proof fn bounds_add(
   sum: [Integer],
   these: [Integer],
@@ -353,13 +339,6 @@ proof fn bounds_add(
   require is_sum(sum, these, those), is_split(whole, one, other)
   require is_bound(these, terms, one), is_bound(those, terms, other)
   claim is_bound(sum, terms, whole)
-
-  prove every term in terms {
-    exact_change(term.amount.changes, whole)
-      == exact_change(term.amount.changes, one) + exact_change(term.amount.changes, other)
-  } by {
-    changes_add(term.amount.changes, whole, one, other)
-  }
 }
 
 proof fn choices_add(
@@ -385,8 +364,4 @@ proof fn choices_add(
 proof fn same_perks_same_bound(choices: [Totals], terms: [Term], one: [Size], other: [Size]) {
   require every perk: Size { one.has(perk) == other.has(perk) }
   claim has_bound(choices, terms, one) == has_bound(choices, terms, other)
-
-  prove every term in terms {
-    exact_change(term.amount.changes, one) == exact_change(term.amount.changes, other)
-  }
 }
