@@ -28,15 +28,16 @@ type Reader {
 }
 
 pub fn read(input: [u8]) -> Game {
+  claim if succeeds {
+    result.actions.size == lines_of(input).count(line => line.kind() is :action)
+      and result.perks.size == lines_of(input).count(line => line.kind() is :perk)
+  }
+
   lines = lines_of(input)
   var reader = Reader {}
 
   // Lines may come in any order, so the ones that others refer to are read first.
-  for kind in Kind.all {
-    for line in lines {
-      if line.kind() == kind { reader.read_line(line) }
-    }
-  }
+  for kind in Kind.all { reader.read_each(kind, lines) }
 
   if reader.game.actions.is_empty() {
     fail Mistake { line: none, message: "there are no actions to search" }
@@ -90,7 +91,30 @@ fn Line.names(self, written: Str) -> List<Text> {
   names
 }
 
+fn Reader.read_each(edit self, kind: Kind, lines: [Line]) {
+  claim if fails mistake {
+    any line in lines { line.kind() == kind and mistake.line == line.number }
+  }
+
+  claim if succeeds {
+    @game.actions.size
+        == (old @game.actions).size + lines.count(line => line.kind() == kind and kind is :action)
+      and @game.perks.size
+        == (old @game.perks).size + lines.count(line => line.kind() == kind and kind is :perk)
+  }
+
+  for line in lines {
+    if line.kind() == kind { @read_line(line) }
+  }
+}
+
 fn Reader.read_line(edit self, line: Line) {
+  claim if fails mistake { mistake.line == line.number }
+  claim if succeeds {
+    @game.actions.size == (old @game.actions).size + Int(line.kind() is :action)
+      and @game.perks.size == (old @game.perks).size + Int(line.kind() is :perk)
+  }
+
   match line.kind() {
     :items => for name in line.names(line.after_keyword()) {
       if @item_ids.has(name) { fail line.mistake("the item '{name}' is declared twice") }

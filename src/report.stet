@@ -124,6 +124,9 @@ fn tables_of(game: Game, valuation: Valuation, conditions: [Text]) -> List<Table
 }
 
 fn Price.new(value: Integer, unit: Integer) -> Price {
+  claim result.numerator.value() * unit.value() == result.denominator.value() * value.value()
+  claim if unit.value() > 0 { result.denominator.value() > 0 }
+
   factor = value.magnitude.gcd(unit.magnitude).to_integer()
   Price { numerator: exact_quotient(value, factor), denominator: exact_quotient(unit, factor) }
 }

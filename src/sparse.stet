@@ -91,6 +91,8 @@ pub fn Vector.reduced(take self) -> Vector {
 }
 
 pub fn exact_quotient(multiple: Integer, factor: Integer) -> Integer {
+  claim result.value() * factor.value() == multiple.value()
+
   division = multiple.div_rem_floor(factor) else panic("a factor isn't zero")
   if not division.remainder.is_zero() { panic("a factor leaves no remainder") }
   take division.quotient
