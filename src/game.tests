@@ -16,6 +16,16 @@ test "a fraction of an item is rounded, with a half going up" {
   expect ten(:down, [1]) == 10 and ten(:nearest, [1]) == 10 and ten(:up, [1]) == 11
 }
 
+test "a millionth of an item can decide how it's rounded" {
+  counts = [1, 499_999, 500_000, 999_999].map(millionths => {
+    Rounding.all
+      .map(rounding => "{Amount { ..stack(0, 0), rounding }.plus(Integer.from_int(millionths))}")
+      .join("")
+  })
+
+  expect counts == ["001", "001", "011", "011"]
+}
+
 test "changes are added up before they're rounded" { expect ten(:up, [0, 1]) == 12 }
 
 test "an amount stops at zero" { expect ten(each(Rounding.all), [0, 2]) == 0 }

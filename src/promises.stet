@@ -6,6 +6,21 @@ import ./game { Action, Amount, Game, exact_total }
 import ./profit { are_positive, exact_profit, exact_worth }
 import ./valuation { Valuation, shows_no_profit }
 
+// The code and its claims round by the same table, so this says what that table has to do.
+pub proof fn rounding_does_as_named(amount: Amount, millionths: Int) {
+  spec unrounded = amount.base.value() * 1_000_000 + millionths
+  spec added = amount.exact_plus(millionths) * 1_000_000 - unrounded
+  claim if unrounded <= 0 {
+    amount.exact_plus(millionths) == 0
+  } else {
+    match amount.rounding {
+      :down => -1_000_000 < added <= 0
+      :nearest => -500_000 < added <= 500_000
+      :up => 0 <= added < 1_000_000
+    }
+  }
+}
+
 // After any number of an exploit's actions, even partway through a step, no count is below zero.
 pub proof fn replay_stays_at_or_above_zero(
   game: Game,

@@ -39,6 +39,14 @@ test "a profit is ruled out exactly when no build makes one" (seed: u64) {
   expect build_for(game, limit + 1) is some(build) and break_even(game, build) == limit
 }
 
+test "a choice is dropped if another yields as much and costs no more" {
+  game = notation.read("items gold, ring\ncraft ring: 1 gold -> 1 ring")
+  terms = terms_of(game.actions[0], [1, 1].map(Integer.from_int))
+  choices = [[5, 9], [0, 0], [5, 7], [4, 8], [9, 9], [5, 7], [1, 0]]
+  expect "{unbeaten(terms, choices.map(totals => totals.map(Integer.from_int)))}"
+    == "[[9, 9], [5, 7], [1, 0]]"
+}
+
 test "sixty perks with a catch don't take 2^60 steps" {
   perks = List.filled_by(60, perk => "perk {perk}: craft yields +5%; craft costs +10%")
   game = smithy(perks + ["round yields {each("down", "nearest", "up")}"])
