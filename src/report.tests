@@ -84,3 +84,13 @@ test "a value that's too large for a float is still printed exactly" {
     report_on("items gold, gem\nbuy gem: {huge} gold -> 3 gem\nsell gem: 3 gem -> {huge} gold")
   expect report.lines().last() == "  gem   {huge}/3"
 }
+
+test "a margin of one in 10^400 is printed as an exploit, and breaking even isn't" {
+  price = "1" + "0".repeat(400)
+  market = "items gold, gem\nbuy gem: {price} gold -> 1 gem\nsell gem: 1 gem -> {price} gold\n"
+  expect report_on(market).starts_with("No loop exists.")
+
+  report = report_on(market + "perk Haggler: sell yields +1")
+  expect report.contains("Perks: Haggler\nStart with: {price} gold\n")
+  expect report.ends_with("Each round gains 1 gold, and uses nothing up.\n")
+}
