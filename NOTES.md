@@ -7,7 +7,7 @@ SPEC.md doesn't say how perks work, and a clean verdict only holds for a game th
 - **Can a player change perks in the middle of a loop?** We assume not. An exploit uses one set of perks throughout. If perks can be swapped freely, leave out the lines that make them exclusive.
 - **How do perks stack?** We assume that percentages add up, so two of +10% make +20% and not +21%.
 - **Can a yield be left to chance?** We assume not, since an exploit has to work on every replay.
-- **Must one table of values cover every set of perks?** There may be no such table even though there's no loop, when two perks that exclude each other pull an item's value in opposite directions. A clean verdict then has a table for each case.
+- **Must one table of values cover every set of perks?** There may be no such table even though there's no loop, when two perks that exclude each other pull an item's value in opposite directions, or a perk helps one action and hurts another. A clean verdict then has a table for each case.
 
 ## Rules that must always hold
 

@@ -73,14 +73,31 @@ It shows one exploit at a time, so mend the game and run it again.
 **Checked on every run.** The search itself isn't proved. Its answer has to pass a check before it's printed, or the program stops with a panic. These checks are proved to accept only:
 - an exploit that uses the game's own actions, never takes a count below zero, and ends with no item reduced and at least one increased
 - an exploit whose perks don't exclude each other
+- an exploit with no needless perk: without any one of its perks, the rest make no loop at all
 - values that are all above zero, and under which no action makes a profit, for every legal choice of perks
 
-**Proved.** If there are such values, then no sequence of actions, under any one legal choice of perks, gains something without losing something else.
+**Proved.**
+- If there are such values, then no sequence of actions, under any one legal choice of perks, gains something without losing something else.
+- An exploit's steps can't be played in their order with less of any item than it starts with.
+- An amount is rounded down, up or to the nearest as its rule says, and stops at zero.
+- A game that's accepted has as many actions and perks as its file has lines for them, and a line that can't be read as its kind is refused with its own number. Splitting the file into numbered lines, leaving out comments and telling the kinds apart are only tested.
+- Reordering the perks' effects for the search changes no amount.
+- Reducing a value to the fraction that's printed doesn't change it.
 
-**Only tested.** That the file is read as described above, that the printed text matches the checked answer, that the search always reaches an answer, and that an exploit is short and names no needless perk. The tests hold thousands of small games to a plain model. test/open_world.py replays or audits the printed output for games of 400 items and 1,200 actions.
+**Where the proofs stop.** The checks hold an answer to the game as it was read, and end before the answer is turned into text. Nothing proves that the search ends, or that its answer passes.
+
+**Only tested.**
+- *That the file means what's described above.* Drawn games use every part of the notation, in shuffled lines. Each amount that's read is compared with a plain model's (src/toy.tests), under every set of perks.
+- *That a mistake is refused, at the right line.* Bad lines are put into drawn games, and one-key slips are tried at every position of a sample. A slip in a declaration may be reported at a line that uses the name. One that leaves a valid game, such as a wrong digit, can't be noticed.
+- *That the printed text is true.* For 3,000 drawn games, src/audit.tests reads the report, and replays the exploit or tries every case's fractions in the model. test/open_world.py does so for games of 400 items and 1,200 actions.
+- *That the search reaches an answer,* in those same games, and that an exploit is short, in a few examples.
 
 ## Speed
 
-A game with 400 items, 1,200 actions and 40 perks takes about 0.1 s for each case, and one with 3,000 items takes 4 s. Two things are slower:
+A game with 400 items, 1,200 actions and 40 perks takes about 0.1 s for each case, and one with 3,000 items takes 4 s. Forty perks that each have a catch on the same actions, such as `craft yields +5%; craft costs +10%`, take from 0.3 s to 3 s in a game of 300 items.
+
+These kinds of game are slower, and a large one may not finish in practice:
 - Each pair of rival perks that would make a loop together can double the cases. Nine such pairs in the first game make 512 cases, and take a minute.
+- So can each perk whose catch is on another action, if the bonuses alone would make a loop. Twenty of `sell yields +10%; buy costs +20%` make 278 cases, and take 15 s.
+- Perks with a catch on the same action are slow if nearly every set of them is a different bargain, and none is plainly better than another. With bonuses such as `+3.17%` and penalties of exactly twice that, 24 perks take 2 s, and 40 gave no answer in 100 s.
 - Recipes with no tiers, where anything is made from anything, make the fractions huge. 600 such recipes take half a minute.
