@@ -130,6 +130,16 @@ test "each perk on an 'exclusive' line excludes all the others" {
   expect "{game.perks.map(perk => perk.rivals)}" == "[[1, 2, 3], [0, 2], [0, 1], [0]]"
 }
 
+test "rivals' changes end up side by side" {
+  perks = ["A", "B", "C", "D"]
+    .map(name => "perk {name}: sell gem yields +1; sell gem costs +1\n")
+    .join("")
+  sale = read("{market}{perks}exclusive A, C\nexclusive B, D").actions[1]
+  for amount in sale.costs + sale.yields {
+    expect "{amount.changes.map(change => change.perk)}" == "[0, 2, 1, 3]"
+  }
+}
+
 test "an effect that matches nothing is refused" {
   effect = each("sell yields +1", "buy ores yields +1", "buy yields +1 gold", "buy [sell] costs -1")
   expect refusal("perk P: {effect}")
