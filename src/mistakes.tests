@@ -70,6 +70,16 @@ test "a bad line is refused wherever it's put in a drawn game" (seed: u64, place
   }
 }
 
+test "an action that begins with a tag like '#quest' isn't skipped as a comment" {
+  expect refused_at("""
+    items gold
+    tags #quest
+    craft junk: 1 gold -> nothing
+    #quest reward: nothing -> 5 gold
+    """)
+    == 2
+}
+
 // Every name here is used on another line, so a slip in one can't pass for a new name.
 const sample: List<Text> = [
   "perk Miser: buy ore [rare] costs -12.5% gold; sell scrap costs +1",
