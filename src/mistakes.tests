@@ -1,5 +1,6 @@
 // A mistake is refused with its line number, and is never skipped.
 import tasks
+import ./game { Game }
 import ./notation { Mistake }
 import ./toy { Toy }
 
@@ -78,6 +79,40 @@ test "an action that begins with a tag like '#quest' isn't skipped as a comment"
     #quest reward: nothing -> 5 gold
     """)
     == 2
+}
+
+// Each declares NAME, and uses it in the places where its kind of name can go.
+const uses_of_a_name: List<Text> = [
+  "tags NAME\nNAME gift: nothing -> 1 gold",
+  "tags NAME\nbuy gift [NAME]: nothing -> 1 gold\nperk P: NAME yields +1; buy [NAME] yields +1",
+  "items NAME\nbuy gift: 1 NAME -> 1 gold, 2 NAME; needs 1 NAME\nperk P: buy yields +1 NAME",
+  "buy NAME: nothing -> 1 gold\nperk P: buy NAME yields +1",
+  "perk NAME: sell yields +1\nperk P: sell yields +1\nexclusive P, NAME",
+]
+
+// Returns the game with its names left out, or none if it's refused.
+fn nameless(lines: Str) -> Game? {
+  var game = notation.read("items gold\nsell junk: 2 gold -> 1 gold\n{lines}") catch _ {
+    return none
+  }
+
+  for edit item in game.items { item.clear() }
+  for edit action in game.actions { action.name.clear() }
+  for edit perk in game.perks { perk.name.clear() }
+  game
+}
+
+test "a name that's accepted changes nothing else about the game" {
+  lines = each(uses_of_a_name)
+  plain = nameless(lines) else panic("a plain name is refused")
+  pieces = "items tags round perk exclusive action costs yields needs nothing x 7".words().list()
+    + "! # $ % & ( ) * + , - . / : ; < = > ? @ [ ] ^ _ | ~ -> +1".words().list()
+
+  endings = [""] + pieces.flat_map(piece => ["{piece}", " {piece}"])
+  names = pieces.flat_map(piece => endings.map(ending => "{piece}{ending}"))
+  for name in names {
+    expect (nameless(lines.replace("NAME", name)) else plain) == plain
+  }
 }
 
 // Every name here is used on another line, so a slip in one can't pass for a new name.
