@@ -20,7 +20,7 @@ SPEC.md doesn't say how perks work, and a clean verdict only holds for a game th
 
 ## Other rules
 
-- Names are compared exactly, including their case, but a run of spaces counts as one. They can't contain `,` `:` `;` `[` `]` or `->`, and a tag is one word.
+- Names are compared exactly, including their case, but a run of spaces counts as one. They can't contain `,` `:` `;` `[` `]` or `->`, and a tag is one word that doesn't begin with `#`.
 - A comment is a line that begins with `#`, or whatever follows a `#` that has a space on each side. So `Sword #2` is a name.
 - A file with no actions or no items is refused, and so is an effect that matches nothing. Each would look like a clean game.
 - A percentage has at most four decimal places. `nearest` rounds a half up.

@@ -123,6 +123,10 @@ fn Reader.read_line(edit self, line: Line) {
     }
     :tags => for tag in line.names(line.after_keyword()) {
       if tag.has(' ') { fail line.mistake("the tag '{tag}' has to be one word") }
+      if tag.starts_with("#") {
+        fail line.mistake("the tag '{tag}' can't begin with '#', which begins a comment")
+      }
+
       _ = @tags.add(tag)
     }
     :round => @read_rounding(line)
