@@ -78,6 +78,13 @@ test "a later case lists how it differs from the first, and not from the one bef
     """
 }
 
+const gem_shop = "items gold, gem\nbuy gem: 10 gold -> 1 gem\n"
+
+test "an exploit that needs a perk named 'none' doesn't say that it needs no perks" {
+  report = report_on(gem_shop + "sell gem: 1 gem -> 8 gold\nperk none: sell yields +5")
+  expect report.starts_with("Exploit found.") and not report.lines().has("Perks: none")
+}
+
 test "a value that's too large for a float is still printed exactly" {
   huge = "1" + "0".repeat(400)
   report =
