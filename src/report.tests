@@ -85,6 +85,15 @@ test "an exploit that needs a perk named 'none' doesn't say that it needs no per
   expect report.starts_with("Exploit found.") and not report.lines().has("Perks: none")
 }
 
+test "an exploit with a perk never reads like one without, whatever the perk's name" {
+  without = report_on(gem_shop + "sell gem: 1 gem -> 13 gold")
+  for phrase in without.split_in(ascii_set("\n:,[]>")) {
+    if phrase.is_blank() { continue }
+    with_perk = report_on(gem_shop + "sell gem: 1 gem -> 8 gold\nperk {phrase}: sell yields +5")
+    expect with_perk.starts_with("Exploit found.") and with_perk != without
+  }
+}
+
 test "a value that's too large for a float is still printed exactly" {
   huge = "1" + "0".repeat(400)
   report =
