@@ -19,9 +19,8 @@ pub fn write(game: Game, verdict: Verdict) -> Text {
 
 fn write_exploit(game: Game, exploit: Exploit) -> Text {
   build = exploit.build
-  perks = build.map(perk => game.perks[perk].name)
   var text = "Exploit found.\n\n"
-  text.add("Perks: {if perks.is_empty() { "none" } else { perks.join(", ") }}\n")
+  text.add("Perks: {perks_text(game, build)}\n")
   text.add("Start with: {inventory_text(game, exploit.inventory)}\n\n")
 
   var held = copy exploit.inventory
@@ -45,6 +44,14 @@ fn write_exploit(game: Game, exploit: Exploit) -> Text {
   extra = List.filled_by(held.size, item => held[item].sub(exploit.inventory[item]))
   text.add("\nEach round gains {inventory_text(game, extra)}, and uses nothing up.\n")
   text
+}
+
+fn perks_text(game: Game, build: [Size]) -> Text {
+  match build.map(perk => game.perks[perk].name).join(", ") {
+    "" => "none"
+    "none" => "none [the perk with that name]"  // No name has a bracket.
+    names => names
+  }
 }
 
 fn inventory_text(game: Game, counts: [Integer]) -> Text {
