@@ -196,9 +196,9 @@ def audit(world, report):
     return f"{len(cases)} cases"
 
 
-def run(title, world, exit_code):
+def run(title, world, exit_code, timeout=120):
     began = time.monotonic()
-    done = subprocess.run([os.environ["PROGRAM"]], input=world.text(), capture_output=True, text=True, timeout=120)
+    done = subprocess.run([os.environ["PROGRAM"]], input=world.text(), capture_output=True, text=True, timeout=timeout)
     seconds = time.monotonic() - began
     assert (done.returncode, done.stderr) == (exit_code, ""), (title, done.returncode, done.stderr)
     outcome = (replay if exit_code else audit)(world, done.stdout)
@@ -212,6 +212,7 @@ if __name__ == "__main__":
     run("just short of a loop", with_bonus(open_world(0, 400), "sell", 5), 0)
     run("just a loop", with_bonus(open_world(0, 400), "sell", 6), 1)
     run("dilemmas", with_dilemmas(open_world(0, 400), 4), 0)
+    run("eight dilemmas", with_dilemmas(open_world(0, 400), 8), 0, timeout=15)
     run("bad bargains", with_catches(open_world(0, 300), 40, 5, 10), 0)
     run("fair bargains", with_catches(open_world(0, 300), 40, 6, 5), 0)
     run("good bargains", with_catches(open_world(0, 300), 40, 10, 5), 1)
