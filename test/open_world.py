@@ -8,6 +8,7 @@ import math
 import os
 import random
 import re
+import resource
 import subprocess
 import time
 from collections import Counter
@@ -205,8 +206,23 @@ def run(title, world, exit_code, timeout=120):
     print(f"{title}: {len(world.items)} items, {len(world.actions)} actions: {outcome}, {seconds:.2f} s", flush=True)
 
 
+def cpu_seconds(world):
+    before = resource.getrusage(resource.RUSAGE_CHILDREN)
+    subprocess.run([os.environ["PROGRAM"]], input=world.text(), stdout=subprocess.DEVNULL, text=True, check=True)
+    after = resource.getrusage(resource.RUSAGE_CHILDREN)
+    return after.ru_utime + after.ru_stime - before.ru_utime - before.ru_stime
+
+
+def expect_cheap_cases(seed, item_count):
+    """A case that differs from another in a few items costs much less than judging the game again."""
+    whole = cpu_seconds(open_world(seed, item_count))
+    each = cpu_seconds(with_dilemmas(open_world(seed, item_count), 6)) / 2**6
+    assert each < whole / 2, f"a case takes {each:.3f} s, and the whole game {whole:.3f} s"
+
+
 if __name__ == "__main__":
     for seed in range(3):
+        expect_cheap_cases(seed, 400 + 200 * seed)
         run("balanced", open_world(seed, 400), 0)
         run("one perk too many", with_bonus(open_world(seed, 400), "craft", 35), 1)
     run("just short of a loop", with_bonus(open_world(0, 400), "sell", 5), 0)
