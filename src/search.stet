@@ -22,6 +22,16 @@ type Finding = looped(Loop) | valued(Valuation)
 // An action as one build plays it.
 data Trade { action: Size, build: List<Size> }
 
+// One case of the search, and the work that's been done on it.
+type Branch {
+  case: Case,
+  solver: Solver,
+  trades: List<Trade>,  // all that the solver has been told of, in its order
+}
+
+// What the solver says of a case, without splitting it.
+type Answer = looped(Loop) | values(List<Integer>) | disputed(perk: Size)
+
 pub spec fn Verdict.is_true_of(self, game: Game) -> Bool {
   match self {
     :exploit(exploit) => exploit.is_playable(game)
@@ -35,7 +45,7 @@ pub fn judge(game: Game) -> Verdict {
     exploit.starts_from_least() and needs_each_perk(game, exploit.build)
   }
 
-  match take explore(game, Case {}) {
+  match take explore(game, Branch(game, Case {})) {
     :looped(found) => {
       Loop { steps, build } = with_fewest_perks(game, found)
       exploit = plan.arrange(game, plan.shorten(game, steps, build), build)
@@ -59,7 +69,7 @@ fn with_fewest_perks(game: Game, take found: Loop) -> Loop {
       return with_fewest_perks(game, Loop { steps: found.steps, build })
     }
 
-    match take explore(game, Case.only(game, build)) {
+    match take explore(game, Branch(game, Case.only(game, build))) {
       :looped(other) => return with_fewest_perks(game, other)
       :valued(valuation) => if not valuation.rules_out_loops(game, build) {
         panic("the values that were found don't show that a perk is needed")
@@ -70,20 +80,63 @@ fn with_fewest_perks(game: Game, take found: Loop) -> Loop {
   found
 }
 
-fn explore(game: Game, case: Case) -> Finding {
-  var solver = Solver.new(game.items.size), trades = List<Trade>()
+fn explore(game: Game, take branch: Branch) -> Finding {
+  perk = match take branch.solve(game) {
+    :looped(found) => return :looped(found)
+    :values(values) => return :valued(:values(values))
+    :disputed(disputed) => disputed
+  }
 
-  // The solver starts with no perks but the case's own, and is told of another build for an action
-  // only when that would spoil its values.
-  var fresh = List.filled_by(game.actions.size, action => Trade { action, build: case.taken })
+  if_taken = match take explore(game, branch.taking(game, perk)) {
+    :looped(found) => return :looped(found)
+    :valued(valuation) => valuation
+  }
+
+  match take explore(game, branch.skipping(perk)) {
+    :looped(found) => :looped(found)
+    :valued(if_skipped) => :valued(:split(perk, if_taken, if_skipped))
+  }
+}
+
+// The solver starts with no perks but the case's own, and is told of another build for an action
+// only when that would spoil its values.
+fn Branch.new(game: Game, case: Case) -> Branch {
+  var branch = Branch { case, solver: Solver.new(game.items.size), trades: [] }
+  for action in 0..game.actions.size { branch.add(game, Trade { action, build: copy case.taken }) }
+  branch
+}
+
+fn Branch.add(edit self, game: Game, trade: Trade) {
+  @solver.add(gains(game.actions[trade.action], trade.build))
+  @trades.push(trade)
+}
+
+fn Branch.taking(self, game: Game, perk: Size) -> Branch {
+  @narrowed(@case.taking(game, perk), trade => trade.is_spoiled_by(game, perk))
+}
+
+fn Branch.skipping(self, perk: Size) -> Branch {
+  @narrowed(@case.skipping(perk), trade => trade.build.has(perk))
+}
+
+// Each half of a split keeps the solver's work, apart from the trades that it rules out.
+fn Branch.narrowed(self, case: Case, is_ruled_out: fn(Trade) -> Bool) -> Branch {
+  var solver = copy @solver
+  for at, trade in @trades {
+    if is_ruled_out(trade) { solver.withdraw(at) }
+  }
+
+  Branch { case, solver, trades: copy @trades }
+}
+
+fn Branch.solve(edit self, game: Game) -> Answer {
   loop {
-    for trade in fresh { solver.add(gains(game.actions[trade.action], trade.build)) }
-    trades.extend(fresh)
-    match take solver.solve() {
-      :mix(mix) => return follow_mix(game, case, trades, mix)
+    match take @solver.solve() {
+      :mix(mix) => return @follow_mix(game, mix)
       :values(values) => {
-        fresh = profitable_trades(game, values, case)
-        if fresh.is_empty() { return :valued(:values(values)) }
+        fresh = profitable_trades(game, values, @case)
+        if fresh.is_empty() { return :values(values) }
+        for trade in fresh { @add(game, trade) }
       }
     }
   }
@@ -104,26 +157,20 @@ fn profitable_trades(game: Game, values: [Integer], case: Case) -> List<Trade> {
   trades
 }
 
-fn follow_mix(game: Game, case: Case, trades: [Trade], mix: Vector) -> Finding {
-  used = mix.entries.map(entry => trades[entry.at])
+fn Branch.follow_mix(self, game: Game, mix: Vector) -> Answer {
+  used = mix.entries.map(entry => @trades[entry.at])
   build = Set.of(used.flat_map(trade => trade.build)).keys().sorted()
-  steps = steps_of(game, trades, mix)
+  steps = steps_of(game, @trades, mix)
   if game.allows(build) and makes_loop(game, steps, build) { return :looped(Loop { steps, build }) }
 
-  perk = disputed_perk(game, used, build)
-  if not case.is_open(perk) {
+  perk = build.first_where(each => used.any(trade => trade.is_spoiled_by(game, each)))
+    else panic("with no perk in dispute, one build plays each trade at least as well")
+
+  if not @case.is_open(perk) {
     panic("all of a case's trades agree on the perks that it settles")
   }
 
-  if_taken = match take explore(game, case.taking(game, perk)) {
-    :looped(found) => return :looped(found)
-    :valued(valuation) => valuation
-  }
-
-  match take explore(game, case.skipping(perk)) {
-    :looped(found) => :looped(found)
-    :valued(if_skipped) => :valued(:split(perk, if_taken, if_skipped))
-  }
+  :disputed(perk)
 }
 
 // Returns one step for each action that the mix uses, in the game's order.
@@ -142,11 +189,8 @@ fn steps_of(game: Game, trades: [Trade], mix: Vector) -> List<Step> {
   steps
 }
 
-// Returns a perk that one trade relies on, but which excludes or weakens another.
-fn disputed_perk(game: Game, used: [Trade], build: [Size]) -> Size {
-  build.first_where(perk => {
-    game.perks[perk].rivals.any(rival => build.has(rival)) or used.any(trade => {
-      not trade.build.has(perk) and perks_pushing(game.actions[trade.action], -1).has(perk)
-    })
-  }) else panic("with no perk in dispute, one build plays each trade at least as well")
+// Returns true if the perk excludes one that the trade relies on, or would weaken it.
+fn Trade.is_spoiled_by(self, game: Game, perk: Size) -> Bool {
+  game.perks[perk].rivals.any(rival => @build.has(rival))
+    or (not @build.has(perk) and perks_pushing(game.actions[@action], -1).has(perk))
 }

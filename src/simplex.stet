@@ -51,10 +51,24 @@ pub fn Solver.add(edit self, take trade: Vector) {
   @trades.push(trade)
 }
 
+// Forbids a trade. The others keep their numbers, and the next `solve` goes on from close by.
+pub fn Solver.withdraw(edit self, trade: Size) {
+  // While the trade is being made, keep more of an item in stock so as to make less of it.
+  while @rows.find_where(row => row.variable == :trade(trade)) is some(at) {
+    item = @rows[at].inverse.entries.first_where(entry => entry.number.sign() > 0)?.at
+      else panic("no variable is below zero, so its row has a positive entry")
+
+    rates = @rates(:stock(item))
+    @pivot(:stock(item), @leaving(rates) else panic("the trade falls, so it's a limit"), rates)
+  }
+
+  @trades[trade] = Vector.new([])
+  @rough_trades[trade].clear()
+}
+
 pub fn Solver.solve(edit self) -> Outcome {
   while @entering() is some(variable) {
-    column = @column(variable)
-    rates = @rows.map(row => row.inverse.dot(column))
+    rates = @rates(variable)
     leaving = @leaving(rates) else return :mix(@direction(variable, rates))
     @pivot(variable, leaving, rates)
   }
@@ -72,6 +86,12 @@ fn Solver.column(self, variable: Variable) -> Vector {
     ])
     :trade(trade) => @trades[trade].negated()
   }
+}
+
+// Returns how fast each row's variable falls as this one is raised.
+fn Solver.rates(self, variable: Variable) -> List<Integer> {
+  column = @column(variable)
+  @rows.map(row => row.inverse.dot(column))
 }
 
 fn Solver.helps(self, variable: Variable) -> Bool { @duals.dot(@column(variable)).sign() < 0 }
@@ -147,7 +167,11 @@ fn Solver.pivot(edit self, entering: Variable, leaving: Size, rates: [Integer]) 
     }
   }
 
-  @duals = reduced_difference(rates[leaving], @duals, @duals.dot(@column(entering)), pivot_row)
+  loss = @duals.dot(@column(entering))
+  if not loss.is_zero() {
+    @duals = reduced_difference(rates[leaving], @duals, loss, pivot_row)
+  }
+
   @rows[leaving].variable = entering
 }
 

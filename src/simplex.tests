@@ -96,3 +96,25 @@ test "the outcome stands up as trades are added" (drawn: List<[Gain; 5]>) {
     expect_to_stand_up(solver.solve(), 5, trades[..index + 1])
   }
 }
+
+test "the outcome stands up as trades are withdrawn" (drawn: List<[Gain; 5]>, order: List<u8>) {
+  var trades = drawn.map(trade => trade.map(gain => Int(gain)))
+  if trades.is_empty() { return }
+  var solver = solver_for(5, trades)
+  _ = solver.solve()
+  for number in order {
+    at = Int(number) % trades.size
+    solver.withdraw(at)
+    trades[at] = List.filled(5, 0)
+
+    // Sometimes several go at once.
+    if number < 192 { expect_to_stand_up(solver.solve(), 5, trades) }
+  }
+}
+
+test "a loop is gone once one of its trades is withdrawn" {
+  var solver = solver_for(3, [[-4, 2, 0], [0, -3, 1], [7, 0, -1], [6, 0, -1]])
+  expect solver.solve() is :mix(_)
+  solver.withdraw(2)
+  expect solver.solve() == :values([1, 2, 6].map(value => Integer.from_int(value)))
+}
