@@ -60,3 +60,21 @@ test "something for nothing is a loop, and nothing for nothing isn't" {
   expect summary(market + "craft gem: nothing -> 1 gem") == "exploit []"
   expect summary(market + "craft air: nothing -> nothing") == "clean 1"
 }
+
+// A relic that a pair of rivals would trade at a profit together. Each such pair doubles the cases.
+fn dilemma(number: Int) -> List<Text> {
+  [
+    "items relic {number}",
+    "buy relic {number}: 100 gold -> 1 relic {number}",
+    "sell relic {number}: 1 relic {number} -> 80 gold",
+    "perk Buyer {number}: buy relic {number} costs -15",
+    "perk Seller {number}: sell relic {number} yields +15",
+    "exclusive Buyer {number}, Seller {number}",
+  ]
+}
+
+test "a loop of two steps is found among thirty pairs of rivals" {
+  lines = List.filled_by(30, number => dilemma(number).join("\n"))
+  text = "{market}{lines.join("\n")}\nperk Z: buy relic 0 costs -9\nexclusive Z, Buyer 0"
+  expect summary(text) == "exploit [Seller 0, Z]"
+}
