@@ -1,3 +1,4 @@
+import random
 import ./notation
 
 // Sums up a verdict as the exploit's perks, or as the number of tables of values.
@@ -77,4 +78,29 @@ test "a loop of two steps is found among thirty pairs of rivals" {
   lines = List.filled_by(30, number => dilemma(number).join("\n"))
   text = "{market}{lines.join("\n")}\nperk Z: buy relic 0 costs -9\nexclusive Z, Buyer 0"
   expect summary(text) == "exploit [Seller 0, Z]"
+}
+
+test "a loop that needs a few perks is found, whichever rivals they have" {
+  var rng = random.new(each(0..12))
+  pairs = List.filled_by(24, number => number)
+  var lines = pairs.flat_map(dilemma), needed = List<Text>()
+  for number in rng.sample(pairs, rng.between(1, 3)) {
+    needed.push("{if rng.chance(0.5) { "Buyer" } else { "Seller" }} {number}")
+  }
+
+  for edit line in lines {
+    if needed.any(perk => line.starts_with("perk {perk}:")) { line.add("; buy prize costs -1") }
+  }
+
+  lines.extend([
+    "items prize",
+    "buy prize: 1000 gold -> 1 prize",
+    "sell prize: 1 prize -> {1000 - needed.size} gold",
+    "perk Fence: sell prize yields +1",
+  ])
+
+  rng.shuffle(edit lines)
+  game = notation.read(market + lines.join("\n"))
+  expect judge(game) is :exploit(exploit)
+    and Set.of(exploit.build.map(perk => game.perks[perk].name)) == Set.of(needed + ["Fence"])
 }
