@@ -5,6 +5,7 @@
 // is real if one build can play it all, and otherwise the search splits on a perk that's in
 // dispute.
 import big { Integer }
+import random
 import ./exploit { Exploit, Step, makes_loop, needs_each_perk }
 import ./game { Action, Game }
 import ./plan
@@ -32,6 +33,12 @@ type Branch {
 // What the solver says of a case, without splitting it.
 type Answer = looped(Loop) | values(List<Integer>) | disputed(perk: Size)
 
+// The seed is fixed, so that a game always gets the same report.
+type Scout { root: Branch, splits: Int = 0, rng: random.Rng = random.new(0) }
+
+// A look costs about as much as a few splits.
+const splits_per_look = 16
+
 pub spec fn Verdict.is_true_of(self, game: Game) -> Bool {
   match self {
     :exploit(exploit) => exploit.is_playable(game)
@@ -45,7 +52,7 @@ pub fn judge(game: Game) -> Verdict {
     exploit.starts_from_least() and needs_each_perk(game, exploit.build)
   }
 
-  match take explore(game, Branch(game, Case {})) {
+  match take explore(game, Case {}) {
     :looped(found) => {
       Loop { steps, build } = with_fewest_perks(game, found)
       exploit = plan.arrange(game, plan.shorten(game, steps, build), build)
@@ -69,7 +76,7 @@ fn with_fewest_perks(game: Game, take found: Loop) -> Loop {
       return with_fewest_perks(game, Loop { steps: found.steps, build })
     }
 
-    match take explore(game, Branch(game, Case.only(game, build))) {
+    match take explore(game, Case.only(game, build)) {
       :looped(other) => return with_fewest_perks(game, other)
       :valued(valuation) => if not valuation.rules_out_loops(game, build) {
         panic("the values that were found don't show that a perk is needed")
@@ -80,21 +87,55 @@ fn with_fewest_perks(game: Game, take found: Loop) -> Loop {
   found
 }
 
-fn explore(game: Game, take branch: Branch) -> Finding {
+fn explore(game: Game, case: Case) -> Finding {
+  var scout = Scout { root: Branch(game, case) }
+  settle(game, copy scout.root, edit scout)
+}
+
+// Returns values for all of the branch's builds, or else a loop from anywhere in the search.
+fn settle(game: Game, take branch: Branch, edit scout: Scout) -> Finding {
   perk = match take branch.solve(game) {
     :looped(found) => return :looped(found)
     :values(values) => return :valued(:values(values))
     :disputed(disputed) => disputed
   }
 
-  if_taken = match take explore(game, branch.taking(game, perk)) {
+  if scout.look(game) is some(found) { return :looped(found) }
+
+  if_taken = match take settle(game, branch.taking(game, perk), edit scout) {
     :looped(found) => return :looped(found)
     :valued(valuation) => valuation
   }
 
-  match take explore(game, branch.skipping(perk)) {
+  match take settle(game, branch.skipping(perk), edit scout) {
     :looped(found) => :looped(found)
     :valued(if_skipped) => :valued(:split(perk, if_taken, if_skipped))
+  }
+}
+
+// One half of a split may have millions of clean cases, while the other has a plain loop. So now
+// and then this follows a random path from the top. It can only find a loop sooner, and has no part
+// in a clean verdict.
+fn Scout.look(edit self, game: Game) -> Loop? {
+  @splits += 1
+  if @splits % splits_per_look != 0 { return none }
+
+  _ = @root.solve(game)  // The paths share this work.
+
+  // The odds vary, since a loop may need nearly all of the disputed perks or nearly none.
+  odds = @rng.float()
+  descend(game, copy @root, odds, edit @rng)
+}
+
+// Takes each disputed perk with these odds.
+fn descend(game: Game, take branch: Branch, odds: F64, edit rng: random.Rng) -> Loop? {
+  match take branch.solve(game) {
+    :looped(found) => found
+    :values(_) => none
+    :disputed(perk) => {
+      half = if rng.chance(odds) { branch.taking(game, perk) } else { branch.skipping(perk) }
+      descend(game, half, odds, edit rng)
+    }
   }
 }
 
