@@ -5,7 +5,7 @@ Searches a game's recipes, vendor prices, salvage rules and perks for a loop tha
     stet build -o tmp/goldloop
     tmp/goldloop examples/riverwood.txt
 
-With no file, or with `-`, it reads standard input. It exits with 0 if the game is clean, 1 if there's an exploit, 2 if the input is wrong, and 3 if the output was lost.
+With no file, or with `-`, it reads standard input. It exits with 0 if the game is clean, 1 if there's an exploit, 2 if the input is wrong, 3 if the output was lost, and 141 if a pipe's reader left early.
 
 ## Describing a game
 
@@ -80,7 +80,7 @@ It shows one exploit at a time, so mend the game and run it again.
 - If there are such values, then no sequence of actions, under any one legal choice of perks, gains something without losing something else.
 - An exploit's steps can't be played in their order with less of any item than it starts with.
 - An amount is rounded down, up or to the nearest as its rule says, and stops at zero.
-- A game that's accepted has as many actions and perks as its file has lines for them, and a line that can't be read as its kind is refused with its own number. Splitting the file into numbered lines, leaving out comments and telling the kinds apart are only tested.
+- A game that's accepted has as many actions and perks as its file has lines for them. Finding those lines among the comments and the other kinds is only tested, and so is reading all that a line says.
 - Reordering the perks' effects for the search changes no amount.
 - Reducing a value to the fraction that's printed doesn't change it.
 
@@ -88,16 +88,17 @@ It shows one exploit at a time, so mend the game and run it again.
 
 **Only tested.**
 - *That the file means what's described above.* Drawn games use every part of the notation, in shuffled lines. Each amount that's read is compared with a plain model's (src/toy.tests), under every set of perks.
-- *That a mistake is refused, at the right line.* Bad lines are put into drawn games, and one-key slips are tried at every position of a sample. A slip in a declaration may be reported at a line that uses the name. One that leaves a valid game, such as a wrong digit, can't be noticed.
+- *That a mistake is refused, at the right line.* Bad lines are put into drawn games, and one-key slips are tried at every position of a sample. Names made of the notation's own words and marks have to be refused, or to work like any other. A slip in a declaration may be reported at a line that uses the name. One that leaves a valid game, such as a wrong digit, can't be noticed.
 - *That the printed text is true.* For 3,000 drawn games, src/audit.tests reads the report, and replays the exploit or tries every case's fractions in the model. test/open_world.py does so for games of 400 items and 1,200 actions.
 - *That the search reaches an answer,* in those same games, and that an exploit is short, in a few examples.
 
 ## Speed
 
-A game with 400 items, 1,200 actions and 40 perks takes about 0.1 s for each case, and one with 3,000 items takes 4 s. Forty perks that each have a catch on the same actions, such as `craft yields +5%; craft costs +10%`, take from 0.3 s to 3 s in a game of 300 items.
+A game with 400 items, 1,200 actions and 40 perks takes about 0.1 s, and one with 3,000 items takes 2 to 5 s. Forty perks that each have a catch on the same actions, such as `craft yields +5%; craft costs +10%`, take from 0.3 s to 3 s in a game of 300 items.
 
 These kinds of game are slower, and a large one may not finish in practice:
-- Each pair of rival perks that would make a loop together can double the cases. Nine such pairs in the first game make 512 cases, and take a minute.
-- So can each perk whose catch is on another action, if the bonuses alone would make a loop. Twenty of `sell yields +10%; buy costs +20%` make 278 cases, and take 15 s.
-- Perks with a catch on the same action are slow if nearly every set of them is a different bargain, and none is plainly better than another. With bonuses such as `+3.17%` and penalties of exactly twice that, 24 perks take 2 s, and 40 gave no answer in 100 s.
-- Recipes with no tiers, where anything is made from anything, make the fractions huge. 600 such recipes take half a minute.
+- Each pair of rival perks that would make a loop together can double the cases of a clean verdict. Nine such pairs in the first game make 512 cases, and take 2.5 s. Twelve take 20 s.
+- So can each perk whose catch is on another action, if the bonuses alone would make a loop. Twenty of `sell yields +10%; buy costs +20%` make 278 cases, and take 9 s.
+- Among many such perks, an exploit is slow to find if it needs just the right choice of many. With thirty pairs, one that needs a perk from two of them takes 0.2 s, from six 7 s, and from eight a minute.
+- Perks with a catch on the same action are slow if nearly every set of them is a different bargain, and none is plainly better than another. With bonuses such as `+3.17%` and penalties of exactly twice that, 24 perks take 1 to 2 s, and 40 gave no answer in 100 s.
+- Recipes with no tiers, where anything is made from anything, make the fractions huge. 600 such recipes take 20 s.

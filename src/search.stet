@@ -33,7 +33,7 @@ type Branch {
 // What the solver says of a case, without splitting it.
 type Answer = looped(Loop) | values(List<Integer>) | disputed(perk: Size)
 
-// The seed is fixed, so that a game always gets the same report.
+// Looks ahead of the search for a loop. Its seed is fixed, so a game always gets the same report.
 type Scout { root: Branch, splits: Int = 0, rng: random.Rng = random.new(0) }
 
 // A look costs about as much as a few splits.
