@@ -2,15 +2,7 @@
 
 ## Open questions
 
-SPEC.md doesn't say how perks work, and a clean verdict only holds for a game that works as chosen here.
-
-- **Can a player change perks in the middle of a loop?** We assume not. An exploit uses one set of perks throughout. If perks can be swapped freely, leave out the lines that make them exclusive.
-- **How do perks stack?** We assume that percentages add up, so two of +10% make +20% and not +21%.
-- **Can a yield be left to chance?** We assume not, since an exploit has to work on every replay.
-- **Must one table of values cover every set of perks?** There may be no such table even though there's no loop, when two perks that exclude each other pull an item's value in opposite directions, or a perk helps one action and hurts another. A clean verdict then has a table for each case.
-- **Should a clean verdict list every combination of cases?** It does, so each pair of rivals that would make a loop together can double its length and its time, and twenty pairs make a million tables. It could instead give each independent choice its own few rows, or head a case with how many of some perks are taken. That would be shorter, but harder to check by hand.
-- **Is an exact verdict always worth the wait?** We assume so, and the slow games in README.md run for as long as they need. The alternative is a time limit, with a third answer of "undecided".
-- **Should two items whose names look the same be refused?** They aren't. If `gem` is declared twice, once with a no-break space after it, those are two items, and a loop that's spelled both ways isn't found. The same goes for the two ways to encode `é`. A spelling that isn't declared is refused.
+- **Is an action that only has `[sell]` in its brackets a `sell` action?** We assume so, since that's how an effect matches. A file with no `adjust` line is treated as if it said `adjust sell yields -100%`, except that it needn't have anything to sell.
 
 ## Rules that must always hold
 
@@ -20,11 +12,16 @@ SPEC.md doesn't say how perks work, and a clean verdict only holds for a game th
 4. A clean verdict comes with values that prove it: whichever perks I may take, every item is worth more than nothing, and no action makes a profit.
 5. Every valid game gets one of the two verdicts, and it's exact, however thin the margin or large the numbers.
 6. A mistake in my file is refused with its line number. It's never skipped, since that could hide a loop.
+7. A fix really closes every loop: the file that `--print-fixed` gives me is clean, for every legal choice of perks.
+8. A fix changes only the amounts that I allowed, and never past their limits.
 
 ## Other rules
 
-- Names are compared exactly, including their case, but a run of spaces counts as one. They can't contain `,` `:` `;` `[` `]` or `->`, and a tag is one word that doesn't begin with `#`.
-- An action can't begin with `items`, `tags`, `round`, `perk` or `exclusive`, even if that's a declared tag.
+- An exploit uses one set of perks throughout. If a player can swap perks in the middle of a loop, leave out the lines that make them exclusive.
+- No yield is left to chance.
+- A clean verdict has a table for every case, however many there are. There's no time limit, and no answer of "undecided".
+- Names are compared exactly, including their case, but a run of spaces counts as one. Two that only look alike, such as the two ways to encode `é`, are two names. They can't contain `,` `:` `;` `[` `]` or `->`, and a tag is one word that doesn't begin with `#`.
+- An action can't begin with `items`, `tags`, `round`, `perk`, `exclusive` or `adjust`, even if that's a declared tag.
 - A comment is a line that begins with `#`, or whatever follows a `#` that has a space on each side. So `Sword #2` is a name.
 - A file with no actions or no items is refused, and so is an effect that matches nothing. Each would look like a clean game.
 - A percentage has at most four decimal places. `nearest` rounds a half up.
@@ -34,3 +31,6 @@ SPEC.md doesn't say how perks work, and a clean verdict only holds for a game th
 - If an exploit's only perk is named `none`, the report says `Perks: none [the perk with that name]`.
 - The starting inventory is the least that the printed order needs. The order aims to need only money and tools.
 - The values are one proof among many, and aren't suggested prices.
+- An `adjust` line isn't a mistake just because later lines take all of its amounts, or because its percentage comes to less than one item. Its direction goes by its sign, so `yields +0.1%` is a mistake even then.
+- Any `adjust` line, even one that only pins an amount, ends the default that `sell` yields may fall.
+- `--print-fixed` writes a changed number without leading zeros, and leaves them on one that it doesn't change.
