@@ -4,7 +4,12 @@
 // list of the perks that a player has taken.
 import big { Integer }
 
-pub data Game { items: List<Text>, actions: List<Action>, perks: List<Perk> }
+pub data Game {
+  items: List<Text>,
+  actions: List<Action>,
+  perks: List<Perk>,
+  allowances: List<Allowance> = [],  // in the order that the designer would give them up
+}
 
 pub data Perk {
   name: Text,
@@ -29,6 +34,20 @@ pub data Amount {
 
 // What a perk adds to an amount, in millionths of an item.
 pub data Change { perk: Size, millionths: Integer }
+
+// What an effect such as "+2" or "-12.5%" adds to an amount.
+pub type Bonus = items(Integer) | millionths_of_base(Integer)
+
+pub table Side | default_rounding: Rounding {
+  costs        | :up
+  yields       | :down
+}
+
+// Where one of the game's costs or yields is.
+pub data Place { action: Size, side: Side, at: Size }
+
+// An amount that a fix may change, the line that it's written on, and the furthest that it may go.
+pub data Allowance { place: Place, line: Int, limit: Integer }
 
 pub const million = 1_000_000
 
@@ -110,6 +129,58 @@ fn sort_changes(edit amounts: List<Amount>, leaders: [Int]) {
   claim are_alike(amounts, old amounts)
 
   for edit amount in amounts { amount.changes.sort_by(change => leaders[change.perk]) }
+}
+
+pub fn Action.amounts(self, side: Side) -> edit List<Amount> {
+  if side is :costs { @costs } else { @yields }
+}
+
+pub fn Game.amount(self, place: Place) -> edit Amount {
+  @actions[place.action].amounts(place.side)[place.at]
+}
+
+pub spec fn Bonus.exact(self, base: Int) -> Int {
+  match self {
+    :items(count) => count.value() * million
+    :millionths_of_base(share) => share.value() * base
+  }
+}
+
+pub fn Bonus.millionths(self, base: Integer) -> Integer {
+  claim result.value() == @exact(base.value())
+
+  match self {
+    :items(count) => count.mul_int(million)
+    :millionths_of_base(share) => share.mul(base)
+  }
+}
+
+pub fn Bonus.sign(self) -> Int {
+  match self {
+    :items(number) | :millionths_of_base(number) => number.sign()
+  }
+}
+
+// Returns the furthest that a number may move, in whole steps, with this as its limit.
+pub fn Bonus.limit(self, base: Integer) -> Integer {
+  spec allowed = @exact(base.value())
+  spec moved = (result.value() - base.value()) * million
+  claim result.value() >= 0
+
+  // It never oversteps, and one more step would, or else would go below zero.
+  claim if base.value() >= 0 {
+    if allowed >= 0 {
+      0 <= moved <= allowed < moved + million
+    } else {
+      allowed <= moved <= 0 and (moved - million < allowed or result.value() == 0)
+    }
+  }
+
+  steps = @millionths(base).div_rem_truncated(Integer.from_int(million))
+    else panic("a million isn't zero")
+
+  limit = base.add(steps.quotient)
+  if limit.sign() < 0 { Integer.from_int(0) } else { limit }
 }
 
 pub fn Amount.plus(self, millionths: Integer) -> Integer {

@@ -55,6 +55,15 @@ const bad_lines: List<Text> = [
   "perk New: craft spare yields +10 %",
   "perk New: craft spare yields +1 +1",
   "perk New: craft spare needs -1",
+  "adjust",
+  "adjust craft spare",
+  "adjust craft spare yields +1",
+  "adjust craft spare costs -0.0001%",
+  "adjust craft spares yields -1",
+  "adjust craft spare yields -0 gold",
+  "adjust craft spare yields -1; craft spare costs +1",
+  "adjust craft spare needs +1",
+  "adjust coal: 1 gold -> 1 Sword",
   "exclusive Haggler",
   "exclusive Haggler haggler",
   "exclusive Haggler, Iron Will, Iron will",
@@ -88,6 +97,7 @@ const uses_of_a_name: List<Text> = [
   "items NAME\nbuy gift: 1 NAME -> 1 gold, 2 NAME; needs 1 NAME\nperk P: buy yields +1 NAME",
   "buy NAME: nothing -> 1 gold\nperk P: buy NAME yields +1",
   "perk NAME: sell yields +1\nperk P: sell yields +1\nexclusive P, NAME",
+  "items NAME\nbuy NAME: 1 NAME -> 2 NAME\nadjust buy NAME yields -1 NAME",
 ]
 
 // Returns the game with its names left out, or none if it's refused.
@@ -105,7 +115,8 @@ fn nameless(lines: Str) -> Game? {
 test "a name that's accepted changes nothing else about the game" {
   lines = each(uses_of_a_name)
   plain = nameless(lines) else panic("a plain name is refused")
-  pieces = "items tags round perk exclusive action costs yields needs nothing x 7".words().list()
+  pieces = "items tags round perk exclusive adjust action costs yields needs nothing x 7".words()
+      .list()
     + "! # $ % & ( ) * + , - . / : ; < = > ? @ [ ] ^ _ | ~ -> +1".words().list()
 
   endings = [""] + pieces.flat_map(piece => ["{piece}", " {piece}"])

@@ -2,28 +2,24 @@
 //
 // Every name has to be declared, because a misspelled one would cut a loop in two and hide it.
 import big { Integer, Nat }
-import ./game { Action, Amount, Change, Game, Perk, Rounding, million }
+import ./game {
+  Action, Allowance, Amount, Bonus, Change, Game, Perk, Place, Rounding, Side, million,
+}
 
 pub data Mistake { line: Int?, message: Text }
 
 // A line with no comment, and with one space between its words.
 data Line { number: Int, text: Text }
 
-table Side | default_rounding: Rounding {
-  costs    | :up
-  yields   | :down
-}
-
-// One thing that a perk does, such as "sell [weapons] yields +15% gold".
+// One thing that a perk does or a fix may do, such as "sell [weapons] yields +15% gold".
 data Effect { target: Text, tags: List<Text>, side: Side, bonus: Bonus, item: Size? }
-
-type Bonus = items(Integer) | millionths_of_base(Integer)
 
 type Reader {
   game: Game = Game { items: [], actions: [], perks: [] },
   item_ids: Map<Text, Size> = Map(),
   tags: Set<Text> = Set.of(["craft", "buy", "sell", "salvage"]),
   action_tags: Map<Text, List<Text>> = Map(),  // by the action's name
+  action_lines: List<Int> = [],
   roundings: Map<Side, Rounding> = Map(),
 }
 
@@ -45,6 +41,7 @@ pub fn read(input: [u8]) -> Game {
 
   if reader.game.items.is_empty() { fail Mistake { line: none, message: "there are no items" } }
 
+  if not lines.any(line => line.kind() is :adjust) { reader.allow_cheaper_sales() }
   reader.game.group_rivals()
   take reader.game
 }
@@ -67,13 +64,17 @@ fn lines_of(input: [u8]) -> List<Line> {
   lines
 }
 
-type Kind = items | tags | round | action | perk | exclusive
+type Kind = items | tags | round | action | perk | exclusive | adjust
 
 fn Line.kind(self) -> Kind { Kind.from_name(@text.cut(' ').0) else :action }
 
 fn Line.after_keyword(self) -> Str { @text.cut(' ').1 else "" }
 
 fn Line.mistake(self, message: Str) -> Mistake { Mistake { line: @number, message } }
+
+fn Line.matches_nothing(self, effect: Str) -> Mistake {
+  @mistake("'{effect.trim()}' matches nothing that an action costs or yields")
+}
 
 fn Line.name(self, written: Str) -> Text {
   name = written.trim()
@@ -133,6 +134,7 @@ fn Reader.read_line(edit self, line: Line) {
     :action => @read_action(line)
     :perk => @read_perk(line)
     :exclusive => @read_exclusion(line)
+    :adjust => @read_adjustment(line)
   }
 }
 
@@ -158,12 +160,14 @@ fn Reader.read_action(edit self, line: Line) {
   (costs, some(yields)) = trade.cut_text("->") else fail line.mistake(shape)
   (name, tags) = @heading(line, heading)
   verb = name.cut(' ').0
+  if verb == "adjust" { fail line.mistake("an action can't begin with 'adjust'") }
   if not @tags.has(verb) {
     fail line.mistake("an action has to begin with craft, buy, sell, salvage or a declared tag")
   }
 
   if @action_tags.has(name) { fail line.mistake("there are two actions named '{name}'") }
   @action_tags[name] = tags + [verb]
+  @action_lines.push(line.number)
 
   tools = (clause else "needs nothing").trim().strip_prefix("needs ")
     else fail line.mistake("expected tools after the ';', such as 'needs 1 hammer'")
@@ -212,8 +216,13 @@ fn Reader.read_perk(edit self, line: Line) {
   name = line.name(written)
   if @perk(name) is not none { fail line.mistake("there are two perks named '{name}'") }
   for part in effects.split(';') {
-    if not @apply(@effect(line, part), @game.perks.size) {
-      fail line.mistake("'{part.trim()}' matches nothing that an action costs or yields")
+    effect = @effect(line, part)
+    places = @places(effect)
+    if places.is_empty() { fail line.matches_nothing(part) }
+    for place in places {
+      edit amount = @game.amount(place)
+      millionths = effect.bonus.millionths(amount.base)
+      amount.changes.push(Change { perk: @game.perks.size, millionths })
     }
   }
 
@@ -254,28 +263,48 @@ fn read_bonus(word: Str) -> Bonus? {
   )
 }
 
-// Adds the effect to each amount that it's about. Returns false if there are none.
-fn Reader.apply(edit self, effect: Effect, perk: Size) -> Bool {
-  var is_matched = false
-  for edit action in @game.actions {
+// Returns the amounts that the effect is about, in the file's order.
+fn Reader.places(self, effect: Effect) -> List<Place> {
+  var places = List<Place>()
+  for index, action in @game.actions {
     tags = @action_tags.get(action.name) else panic("every action's tags are recorded")
     is_target = action.name == effect.target or tags.has(effect.target)
     if not is_target or not effect.tags.all(tag => tags.has(tag)) { continue }
 
-    edit amounts = if effect.side is :costs { action.costs } else { action.yields }
-    for edit amount in amounts {
+    for at, amount in action.amounts(effect.side) {
       if effect.item is some(item) and item != amount.item { continue }
-      millionths = match effect.bonus {
-        :items(count) => count.mul_int(million)
-        :millionths_of_base(share) => share.mul(amount.base)
-      }
-
-      amount.changes.push(Change { perk, millionths })
-      is_matched = true
+      places.push(Place { action: index, side: effect.side, at })
     }
   }
 
-  is_matched
+  places
+}
+
+// Reads "adjust sell yields -25% gold".
+fn Reader.read_adjustment(edit self, line: Line) {
+  effect = @effect(line, line.after_keyword())
+  if effect.bonus.sign() == if effect.side is :yields { 1 } else { -1 } {
+    fail line.mistake("a fix may only lower yields and raise costs")
+  }
+
+  places = @places(effect)
+  if places.is_empty() { fail line.matches_nothing(line.after_keyword()) }
+  @allow(places, effect.bonus)
+}
+
+fn Reader.allow_cheaper_sales(edit self) {
+  bonus = Bonus.millionths_of_base(Integer.from_int(-million))
+  @allow(@places(Effect { target: "sell", tags: [], side: :yields, bonus, item: none }), bonus)
+}
+
+// An amount belongs to the last line that matches it, and takes that line's rank.
+fn Reader.allow(edit self, places: [Place], bonus: Bonus) {
+  taken_over = Set.of(places)
+  @game.allowances.retain(allowance => not taken_over.has(allowance.place))
+  for place in places {
+    limit = bonus.limit(@game.amount(place).base)
+    @game.allowances.push(Allowance { place, line: @action_lines[place.action], limit })
+  }
 }
 
 // Reads "exclusive Haggler, Fence, Smuggler". A player may have at most one of them.

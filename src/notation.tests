@@ -201,3 +201,55 @@ fn expect_to_read_as_modeled(seed: u64, scale: Int) {
 test "a drawn game is read as the model means it" (seed: u64) {
   expect_to_read_as_modeled(seed, each(1, 1_000_000))
 }
+
+// Returns each amount of the market that a fix may change, by rank, as its line and its limit.
+fn limits_with(lines: Str) -> Text {
+  read(market + lines).allowances.map(each => "{each.line}: {each.limit}").join(", ")
+}
+
+test "with no 'adjust' line, whatever a sale yields may fall to zero" {
+  expect limits_with("") == "3: 0, 3: 0, 4: 0"
+  expect limits_with("craft coin [sell]: 1 gem -> 9 gold") == "3: 0, 3: 0, 4: 0, 6: 0"
+  expect limits_with("adjust buy costs +0") == "5: 25"
+  expect read(smithy).allowances.is_empty()
+}
+
+test "a limit is never overstepped, and stops at zero" {
+  expect limits_with("adjust sell yields -12.5%") == "3: 9, 3: 2, 4: 175"
+  expect limits_with("adjust buy costs +15.9%") == "5: 28"
+  expect limits_with("adjust sell [weapons] yields -3") == "3: 7, 3: 0"
+  expect limits_with("adjust sell gem yields -150%") == "4: 0"
+}
+
+test "a limit of zero pins an amount, with either sign" {
+  zero = each("+0", "-0", "+0%", "-0.0%")
+  expect limits_with("adjust sell gem yields {zero}\nadjust buy costs {zero}") == "4: 200, 5: 25"
+}
+
+test "an amount has the limit and the rank of the last line that matches it" {
+  expect limits_with("adjust sell yields -50%\nadjust buy costs +1\nadjust sell axe yields -1 gold")
+    == "3: 1, 4: 100, 5: 26, 3: 9"
+}
+
+test "an 'adjust' line has to go against the player, and match something" {
+  expect refusal("adjust buy {each("yields +1", "yields +0.1%", "costs -1", "costs -0.1%")}")
+    == "3: a fix may only lower yields and raise costs"
+  expect refusal("adjust sell yields -0")
+    == "3: 'sell yields -0' matches nothing that an action costs or yields"
+}
+
+test "an action can't begin with 'adjust', even if that's a tag" {
+  heading = each("adjust", "adjust[buy]", "adjust ore", "adjust buy costs +1 gold")
+  expect refusal("tags adjust\n{heading}: 1 ore -> 1 gold").starts_with("4: ")
+}
+
+test "a drawn game's 'adjust' lines are read as the model means them" (seed: u64) {
+  model = Toy.adjustable(seed, each(1, 1_000_000))
+  game = read(model.written(seed))
+  expect game.allowances.map(it => "{it.line} {it.place.side} {it.place.at} {it.limit}")
+    == model.leeways(seed).map(it => "{it.line} {it.side} {it.at} {it.limit}")
+
+  // They change nothing else.
+  without = read(model.written(seed).replace("adjust", "#"))
+  expect game == Game { ..without, allowances: game.allowances }
+}

@@ -44,7 +44,11 @@ pub data Toy {
   effects: List<Effect> = [],
   exclusions: List<List<Text>> = [],
   roundings: Map<Side, Rounding> = Map(),
+  adjustments: List<Effect> = [],  // in the file's order, and with no perk
 }
+
+// An amount that a fix may change.
+pub data Leeway { recipe: Size, side: Side, at: Size, line: Int, limit: Int }
 
 // What a game means
 
@@ -120,6 +124,39 @@ pub fn Toy.fixed_at(self, build: [Text]) -> Toy {
   }
 }
 
+// Returns the amounts that a fix may change in the file that this seed writes, by their rank.
+pub fn Toy.leeways(self, seed: u64) -> List<Leeway> {
+  sales = Effect {
+    perk: "",
+    target: "sell",
+    tags: [],
+    side: :yields,
+    bonus: :percent(-1_000_000),
+    item: none,
+  }
+
+  rules: List<Effect> = if @adjustments.is_empty() { [sales] } else { @adjustments }
+  names = @lines(seed).map(line => line.cut(':').0.cut('[').0.words().list().join(" "))
+  var ranked = List<(Int, Leeway)>()
+  for index, recipe in @recipes {
+    line = 1 + (names.find(recipe.name) else panic("'{recipe.name}' isn't in the file"))
+    for side in Side.all {
+      for at, stack in recipe.stacks(side) {
+        last = rules.find_last_where(rule => rule.changes(recipe, side, stack.item)) else continue
+        steps = match rules[last].bonus {
+          :flat(count) => count.abs()
+          :percent(ten_thousandths) => stack.count * ten_thousandths.abs() / 1_000_000
+        }
+
+        limit = if side is :costs { stack.count + steps } else { max(0, stack.count - steps) }
+        ranked.push((last, Leeway { recipe: index, side, at, line, limit }))
+      }
+    }
+  }
+
+  ranked.sorted_by(((rule, leeway)) => (rule, leeway.line, leeway.at)).map(pair => pair.1)
+}
+
 // Returns every set of perks, whether it's legal or not.
 pub fn all_builds() -> List<List<Text>> {
   var builds: List<List<Text>> = [[]]
@@ -159,6 +196,25 @@ pub fn Toy.new(seed: u64, scale: Int = 1) -> Toy {
   for _ in 0..rng.below(6) { toy.exclusions.push(rng.sample(perks, rng.between(2, 5))) }
   for side in Side.all {
     if rng.chance(0.4) { toy.roundings[side] = pick(edit rng, Rounding.all) }
+  }
+
+  toy
+}
+
+// Draws a game with up to five `adjust` lines, which often overlap.
+pub fn Toy.adjustable(seed: u64, scale: Int = 1) -> Toy {
+  var toy = Toy(seed, scale), rng = random.stream(seed, 2)
+  for _ in 0..rng.below(6) {
+    effect = draw_effect(edit rng, "", toy.recipes, true)
+    sign = if effect.side is :costs { 1 } else { -1 }
+    bonus: Bonus = match rng.below(10) {
+      0 => :flat(0)
+      1..=4 => :flat(sign * rng.below(8 * scale))
+      5..=6 => :percent(sign * 125_000 * rng.below(10))
+      else => :percent(sign * rng.below(1_000_000))
+    }
+
+    toy.adjustments.push(Effect { ..effect, bonus })
   }
 
   toy
@@ -268,6 +324,13 @@ pub fn Toy.lines(self, seed: u64) -> List<Text> {
   rng.shuffle(edit lines)
   other_items = lines.find_where(line => line.starts_with("items")) else panic("it was just added")
   lines.insert(rng.below(other_items + 1), "items {items[@money]}, {goods[2]}")
+  var next = 0
+  for effect in @adjustments {
+    next = rng.between(next, lines.size)
+    lines.insert(next, "adjust {effect.written()}")
+    next += 1
+  }
+
   lines.map(line => match rng.below(12) {
     0 => " {line.replace(" ", " \t ")} "
     1 => line.replace(", ", ",").replace("; ", ";").replace(": ", ":").replace(" -> ", "->")
