@@ -32,8 +32,12 @@ pub data Amount {
   rounding: Rounding = :down,
 }
 
-// What a perk adds to an amount, in millionths of an item.
-pub data Change { perk: Size, millionths: Integer }
+// What a perk adds to an amount.
+pub data Change {
+  perk: Size,
+  bonus: Bonus,
+  millionths: Integer,  // of an item, which is what the bonus comes to at the amount's base
+}
 
 // What an effect such as "+2" or "-12.5%" adds to an amount.
 pub type Bonus = items(Integer) | millionths_of_base(Integer)
@@ -137,6 +141,12 @@ pub fn Action.amounts(self, side: Side) -> edit List<Amount> {
 
 pub fn Game.amount(self, place: Place) -> edit Amount {
   @actions[place.action].amounts(place.side)[place.at]
+}
+
+// Makes the amount what it would be if the file had this number.
+pub fn Amount.rebase(edit self, base: Integer) {
+  @base = base
+  for edit change in @changes { change.millionths = change.bonus.millionths(base) }
 }
 
 pub spec fn Bonus.exact(self, base: Int) -> Int {

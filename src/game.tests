@@ -3,7 +3,8 @@ fn stack(count: Int, item: Size) -> Amount { Amount { item, base: Integer.from_i
 // Ten items. Perk 0 adds 1.5 of them, perk 1 adds 0.4, and perk 2 takes 20 away.
 fn ten(rounding: Rounding, build: [Size]) -> Int? {
   changes = [(0, 1_500_000), (1, 400_000), (2, -20_000_000)].map(((perk, millionths)) => {
-    Change { perk, millionths: Integer.from_int(millionths) }
+    bonus = Bonus.millionths_of_base(Integer.from_int(millionths / 10))
+    Change { perk, bonus, millionths: Integer.from_int(millionths) }
   })
 
   Amount { ..stack(10, 0), changes, rounding }.count(build).to_int()

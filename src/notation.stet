@@ -46,6 +46,38 @@ pub fn read(input: [u8]) -> Game {
   take reader.game
 }
 
+// Takes the file that the game was read from, and returns it with the numbers that the game's
+// adjustable amounts now have. Every other byte stays.
+pub fn rewrite(input: [u8], game: Game) -> List<u8> {
+  var lines = input.split('\n').map(line => concat([line]))
+  for allowance in game.allowances {
+    edit line = lines[allowance.line - 1]
+    (start, end) = find_number(line, allowance.place)
+    written = whole_number(line[start..end].utf8_lossy()) else panic("it was read as a number")
+    base = game.amount(allowance.place).base
+    if base != written { line = concat([line[..start], base.decimal(), line[end..]]) }
+  }
+
+  lines.join("\n")
+}
+
+const blanks = ascii_set(" \t")
+const decimal_digits = ascii_set("0123456789")
+
+// Returns where an amount's number starts and ends in its action's line. No name has any of the
+// marks that lead to it, and a comment can only come later.
+fn find_number(line: [u8], place: Place) -> (Int, Int) {
+  var at = after_mark(line, 0, ":")
+  if place.side is :yields { at = after_mark(line, at, "->") }
+  for _ in 0..place.at { at = after_mark(line, at, ",") }
+  start = line.skip(at, blanks)
+  (start, line.skip(start, decimal_digits))
+}
+
+fn after_mark(line: [u8], from: Int, mark: Str) -> Int {
+  from + (line[from..].find_bytes(mark) else panic("it was read as an action")) + mark.size
+}
+
 fn lines_of(input: [u8]) -> List<Line> {
   var lines = List<Line>()
   for index, bytes in (input.strip_prefix("\u{feff}") else input).split('\n').list() {
@@ -222,7 +254,7 @@ fn Reader.read_perk(edit self, line: Line) {
     for place in places {
       edit amount = @game.amount(place)
       millionths = effect.bonus.millionths(amount.base)
-      amount.changes.push(Change { perk: @game.perks.size, millionths })
+      amount.changes.push(Change { perk: @game.perks.size, bonus: effect.bonus, millionths })
     }
   }
 

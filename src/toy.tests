@@ -157,6 +157,14 @@ pub fn Toy.leeways(self, seed: u64) -> List<Leeway> {
   ranked.sorted_by(((rule, leeway)) => (rule, leeway.line, leeway.at)).map(pair => pair.1)
 }
 
+pub fn Toy.number(self, leeway: Leeway) -> edit Int {
+  if leeway.side is :costs {
+    @recipes[leeway.recipe].costs[leeway.at].count
+  } else {
+    @recipes[leeway.recipe].yields[leeway.at].count
+  }
+}
+
 // Returns every set of perks, whether it's legal or not.
 pub fn all_builds() -> List<List<Text>> {
   var builds: List<List<Text>> = [[]]
