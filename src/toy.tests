@@ -165,6 +165,15 @@ pub fn Toy.number(self, leeway: Leeway) -> edit Int {
   }
 }
 
+// Returns true if perks take more than 100% of the amount, and also add whole items to it.
+pub fn Toy.may_backfire(self, leeway: Leeway) -> Bool {
+  recipe = @recipes[leeway.recipe]
+  item = recipe.stacks(leeway.side)[leeway.at].item
+  bonuses = @effects.filter(it => it.changes(recipe, leeway.side, item)).map(it => it.bonus)
+  bonuses.sum(bonus => if bonus is :percent(share) { min(share, 0) } else { 0 }) < -1_000_000
+    and bonuses.any(bonus => bonus is :flat(count) and count > 0)
+}
+
 // Returns every set of perks, whether it's legal or not.
 pub fn all_builds() -> List<List<Text>> {
   var builds: List<List<Text>> = [[]]
@@ -226,6 +235,22 @@ pub fn Toy.adjustable(seed: u64, scale: Int = 1) -> Toy {
   }
 
   toy
+}
+
+// Has a perk leave the amount as it's written, but move it the other way when it's adjusted.
+pub fn Toy.turn_around(edit self, leeway: Leeway) {
+  recipe = @recipes[leeway.recipe]
+  stack = recipe.stacks(leeway.side)[leeway.at]
+  for bonus in [Bonus.percent(-2_000_000), Bonus.flat(2 * stack.count)] {
+    @effects.push(Effect {
+      perk: perks[0],
+      target: recipe.name,
+      tags: [],
+      side: leeway.side,
+      bonus,
+      item: stack.item,
+    })
+  }
 }
 
 fn pick<T: Copy>(edit rng: random.Rng, choices: [T]) -> T { choices[rng.below(choices.size)] }

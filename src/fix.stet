@@ -1,0 +1,131 @@
+// What a fix is, and the check that each one has to pass before it's printed.
+import big { Integer }
+import ./game { Amount, Game, Place, Side }
+import ./notation
+import ./rebalance
+import ./search { Verdict }
+
+// A designer's file with new numbers, the game that it describes, and that game's verdict. That's
+// an exploit if there's no fix, and then every amount is at its limit.
+pub data Mended { file: List<u8>, game: Game, verdict: Verdict }
+
+// Takes a file, and the game that was read from it.
+pub fn mend(file: [u8], game: Game) -> Mended {
+  claim result.game == notation.read(result.file) and result.verdict.is_true_of(result.game)
+  claim changes_only_as_allowed(game, result.game)
+
+  as_written = with_numbers(file, game, game)
+  if as_written.verdict is :clean(_) { return as_written }
+
+  var limited = copy game
+  for allowance in game.allowances { limited.amount(allowance.place).rebase(allowance.limit) }
+  at_limits = with_numbers(file, game, limited)
+  if at_limits.verdict is :exploit(_) { return at_limits }
+
+  fixed = with_numbers(file, game, rebalance.give_back(game, limited))
+  if fixed.verdict is :exploit(_) { panic("the fix that was found leaves a loop") }
+  fixed
+}
+
+// The new file is read and judged afresh, so its verdict is the one that a plain run would give.
+fn with_numbers(file: [u8], original: Game, proposed: Game) -> Mended {
+  claim result.game == notation.read(result.file) and result.verdict.is_true_of(result.game)
+  claim changes_only_as_allowed(original, result.game)
+
+  rewritten = notation.rewrite(file, proposed)
+  game = notation.read(rewritten) catch _ { panic("only the file's numbers were changed") }
+  if not passes_check(original, game) { panic("the fix that was found isn't allowed") }
+  Mended { file: rewritten, game, verdict: search.judge(game) }
+}
+
+// The games differ only in amounts that may be adjusted, and none of those is past its limit.
+pub spec fn changes_only_as_allowed(game: Game, mended: Game) -> Bool {
+  mended.items == game.items
+    and mended.perks == game.perks
+    and mended.actions.size == game.actions.size
+    and every index, action in game.actions {
+      mended.actions[index].name == action.name
+        and mended.actions[index].tools == action.tools
+        and are_allowed(game, index, :costs, action.costs, mended.actions[index].costs)
+        and are_allowed(game, index, :yields, action.yields, mended.actions[index].yields)
+    }
+}
+
+spec fn are_allowed(
+  game: Game,
+  action: Int,
+  side: Side,
+  before: [Amount],
+  after: [Amount],
+) -> Bool {
+  after.size == before.size and every at, amount in before {
+    differs_only_in_base(amount, after[at])
+      and (after[at].base.value() == amount.base.value() or any allowance in game.allowances {
+        allowance.place.action == action
+          and allowance.place.side == side
+          and allowance.place.at == at
+          and is_between(amount.base.value(), after[at].base.value(), allowance.limit.value())
+      })
+  }
+}
+
+spec fn is_between(written: Int, number: Int, limit: Int) -> Bool {
+  min(written, limit) <= number <= max(written, limit)
+}
+
+spec fn differs_only_in_base(before: Amount, after: Amount) -> Bool {
+  after.item == before.item
+    and after.rounding == before.rounding
+    and after.changes.size == before.changes.size
+    and every at, change in before.changes {
+      after.changes[at].perk == change.perk and after.changes[at].bonus == change.bonus
+    }
+}
+
+fn passes_check(game: Game, mended: Game) -> Bool {
+  claim result == changes_only_as_allowed(game, mended)
+
+  if mended.items != game.items or mended.perks != game.perks { return false }
+  if mended.actions.size != game.actions.size { return false }
+  for index, action in game.actions {
+    other = mended.actions[index]
+    if other.name != action.name or other.tools != action.tools { return false }
+    if not side_passes(game, index, :costs, action.costs, other.costs) { return false }
+    if not side_passes(game, index, :yields, action.yields, other.yields) { return false }
+  }
+
+  true
+}
+
+fn side_passes(game: Game, action: Size, side: Side, before: [Amount], after: [Amount]) -> Bool {
+  claim result == are_allowed(game, action, side, before, after)
+
+  if after.size != before.size { return false }
+  for at, amount in before {
+    if not has_same_rules(amount, after[at]) { return false }
+    if not may_move(game, Place { action, side, at }, amount.base, after[at].base) { return false }
+  }
+
+  true
+}
+
+fn has_same_rules(before: Amount, after: Amount) -> Bool {
+  claim result == differs_only_in_base(before, after)
+
+  if after.item != before.item or after.rounding != before.rounding { return false }
+  if after.changes.size != before.changes.size { return false }
+  for at, change in before.changes {
+    if after.changes[at].perk != change.perk or after.changes[at].bonus != change.bonus {
+      return false
+    }
+  }
+
+  true
+}
+
+fn may_move(game: Game, place: Place, written: Integer, number: Integer) -> Bool {
+  direction = number.compare(written)
+  direction == 0 or game.allowances.any(allowance => {
+    allowance.place == place and number.compare(allowance.limit) != direction
+  })
+}

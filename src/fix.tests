@@ -1,0 +1,151 @@
+import ./toy { Leeway, Toy }
+
+// Returns the mended file, or none if there's no fix.
+fn fixed(file: Str) -> Text? {
+  mended = mend(file, notation.read(file))
+  if mended.verdict is :clean(_) { mended.file.into_text() } else { none }
+}
+
+fn shop(buy: Str, sell: Str, rules: Str = "") -> Text {
+  "items gold, gem\nbuy gem: {buy} gold -> 1 gem\nsell gem: 1 gem -> {sell} gold\n{rules}"
+}
+
+test "what's listed first is given up first" {
+  (sell, buy) = ("adjust sell yields -3\n", "adjust buy costs +4\n")
+  expect fixed(shop("10", "15", sell + buy)) == shop("12", "12", sell + buy)
+  expect fixed(shop("10", "15", buy + sell)) == shop("14", "14", buy + sell)
+  expect fixed(shop("10", "17", buy + sell)) == shop("14", "14", buy + sell)
+  expect fixed(shop("10", "18", buy + sell)) is none
+}
+
+test "a perk's percentage is of the new number, and is rounded" {
+  perk = "perk A: sell yields +50%\n"
+  expect fixed(shop("10", "90", perk)) == shop("10", "7", perk)
+  expect fixed(shop("10", "90", perk + "round yields up"))
+    == shop("10", "6", perk + "round yields up")
+}
+
+test "a fix is exact for numbers of any size" {
+  price = "1" + "0".repeat(100)
+  expect fixed(shop(price, "7".repeat(120))) == shop(price, price)
+}
+
+test "a perk past -100% that makes an amount smaller than zero hides no better fix" {
+  rules = "perk A: buy yields -150%; sell yields -150%\nperk B: sell yields +1"
+  expect fixed(shop("10", "15", rules)) == shop("10", "9", rules)
+}
+
+test "a fix is clean even where a larger change helps the player" {
+  // With A, a sale yields 20 less its number, so only 10 will do.
+  rules = "perk A: sell yields -200%; sell yields +20\nadjust sell yields "
+  expect fixed(shop("10", "15", rules + "-5")) == shop("10", "10", rules + "-5")
+  expect fixed(shop("10", "10", rules + "-6")) == shop("10", "10", rules + "-6")
+  expect fixed(shop("10", "15", rules + "-4")) is none
+}
+
+test "the check refuses any other change" {
+  rules = "perk A: sell yields +10%\nadjust sell yields -3\ncraft gem: 9 gold -> 0 gem; needs 1 gem"
+  file = shop("10", "15", rules)
+  game = notation.read(file)
+  expect passes_check(game, notation.read(shop("10", each("12", "15"), rules)))
+
+  (before, after) = each(
+    ("15 gold", "11 gold"),
+    ("15 gold", "16 gold"),
+    ("15 gold", "15 gem"),
+    ("10 gold", "12 gold"),
+    ("1 gem ->", "12 gem ->"),
+    ("needs 1", "needs 2"),
+    ("10%", "11%"),
+  )
+
+  expect not passes_check(game, notation.read(file.replace(before, after)))
+}
+
+fn is_clean(toy: Toy, seed: u64) -> Bool {
+  search.judge(notation.read(toy.written(seed))) is :clean(_)
+}
+
+fn with_changes(take toy: Toy, leeways: [Leeway], steps: [Int]) -> Toy {
+  for at, leeway in leeways {
+    toy.number(leeway) += if leeway.side is :costs { steps[at] } else { -steps[at] }
+  }
+
+  toy
+}
+
+// Tries every change in the ticket's order, in which the last amount is the slowest to move.
+fn first_fix(toy: Toy, seed: u64, leeways: [Leeway], most: [Int]) -> List<Int>? {
+  var steps = most.map(_ => 0)
+  while not is_clean(with_changes(toy, leeways, steps), seed) {
+    next = try List.filled_by(steps.size, at => steps[at] < most[at]).find(true)
+    steps[next] += 1
+    for at in 0..next { steps[at] = 0 }
+  }
+
+  steps
+}
+
+// Holds a drawn game's fix to the model, and returns what kind it was.
+fn try_toy(toy: Toy, seed: u64) -> Text {
+  (file, leeways) = (toy.written(seed), toy.leeways(seed))
+  most = leeways.map(leeway => (leeway.limit - toy.number(leeway)).abs())
+  game = notation.read(file)
+  mended = mend(file, game)
+  steps = game.allowances.map(allowance => {
+    moved = mended.game.amount(allowance.place).base.sub(game.amount(allowance.place).base)
+    moved.abs().to_int() else panic("too large for the model")
+  })
+
+  changed = with_changes(toy, leeways, steps)
+  expect mended.file.utf8() == changed.written(seed)
+  for at, count in steps { expect count <= most[at] }
+  if is_clean(toy, seed) {
+    expect steps.sum() == 0 and mended.verdict is :clean(_)
+    return "clean"
+  }
+
+  expect is_clean(changed, seed) == (mended.verdict is :clean(_))
+  if mended.verdict is :exploit(_) { expect steps == most }
+  if leeways.any(leeway => toy.may_backfire(leeway)) { return "may backfire" }
+
+  var choices = 1
+  for count in most { choices = min(choices * (count + 1), 1000) }
+  if choices <= 40 {
+    expect (first_fix(toy, seed, leeways, most) else most) == steps
+  }
+
+  if mended.verdict is :exploit(_) { return "no fix" }
+
+  // One step less leaves a loop, even with all that are given up earlier at their limits.
+  for at, count in steps {
+    if count == 0 { continue }
+    less = most[..at] + [count - 1] + steps[at + 1..]
+    expect not is_clean(with_changes(toy, leeways, less), seed)
+  }
+
+  if steps.count(count => count > 0) == 1 { "one change" } else { "more changes" }
+}
+
+fn try_seed(seed: u64) -> Text {
+  try_toy(Toy.adjustable(seed, scale: if seed % 3 == 0 { 1 } else { 8 }), seed)
+}
+
+test "a drawn game gets the fix that the model ranks first" (seed: u64) { _ = try_seed(seed) }
+
+test "the model's games reach every kind of fix" {
+  set_time_limit(120s)
+  var kinds = Map<Text, Int>()
+  for seed in 0..1000 { kinds.increment(try_seed(u64(seed))) }
+  for kind in ["clean", "no fix", "one change", "more changes"] {
+    expect (kinds.get(kind) else 0) >= 50
+  }
+}
+
+test "a fix is clean and allowed when a perk turns an amount around" (seed: u64, which: u8) {
+  var toy = Toy.adjustable(seed, scale: 8)
+  leeways = toy.leeways(seed)
+  if leeways.is_empty() { return }
+  toy.turn_around(leeways[Int(which) % leeways.size])
+  _ = try_toy(toy, seed)
+}
