@@ -1,15 +1,24 @@
-// goldloop [FILE]
+// goldloop [--fix | --print-fixed] [FILE]
 //
 // Reads a game's rules, and prints either an exploit or item values which prove that there's none.
+// It can also change the game's amounts so as to close every loop.
 import cli
 import io
 import system
+import ./fix
 import ./notation
 import ./report
-import ./search
+import ./search { Verdict }
 
 // Searches a game's recipes for a loop that creates goods from nothing. Exits with 0 if there's
 // none, 1 if there's an exploit, 2 if the input is wrong, and 3 if the output was lost.
+//
+// A fix closes every loop, under every legal choice of perks. It changes only the amounts that
+// `adjust` lines match, in whole steps, and no further than they say. Yields may only fall and
+// costs only rise, and a limit of zero pins an amount. The last line that matches an amount
+// decides, and what's listed first is given up first. With no such line, every yield of a `sell`
+// action may fall to 0. Either option exits with 0 if the game is clean or can be fixed, and 1 if
+// there's no fix. Neither writes a file, and they can't be given together.
 //
 // The file, or standard input if there's none, has lines like these:
 //
@@ -22,7 +31,13 @@ import ./search
 // perk Jeweler: craft [jewelry] costs -1 ore
 // exclusive Haggler, Jeweler
 // round yields nearest
-data Options { file: cli.FileOrDash? }
+// adjust sell yields -25% gold
+// adjust buy costs +3
+data Options {
+  file: cli.FileOrDash?,
+  fix: Bool,          // list the changes of a fix, and then the verdict
+  print_fixed: Bool,  // print the file with that fix made, and every other byte as it was
+} where not (fix and print_fixed), "--fix and --print-fixed can't be given together"
 
 Options is cli.Cli { file as "FILE" }
 
@@ -48,8 +63,22 @@ fn main() -> u8 {
     return complain(:bad_input, "{place}{mistake.message}")
   }
 
-  verdict = search.judge(game)
-  io.with_stdout(print => print(report.write(game, verdict))) catch e {
+  if not options.fix and not options.print_fixed {
+    verdict = search.judge(game)
+    return finish(report.write(game, verdict), verdict)
+  }
+
+  mended = fix.mend(input, game)
+  if options.fix {
+    return finish(report.write_fix(game, mended), mended.verdict)
+  }
+
+  if mended.verdict is :exploit(_) { return complain(:exploit, "no fix is within the limits") }
+  finish(mended.file, mended.verdict)
+}
+
+fn finish(output: [u8], verdict: Verdict) -> u8 {
+  io.with_stdout(print => print(output)) catch e {
     return complain(:output_lost, "the output is incomplete: {e.text()}")
   }
 

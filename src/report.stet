@@ -2,6 +2,7 @@
 import big { Integer }
 import unicode
 import ./exploit { Exploit }
+import ./fix { Mended }
 import ./game { Amount, Game }
 import ./plan { money }
 import ./search { Verdict }
@@ -15,6 +16,39 @@ pub fn write(game: Game, verdict: Verdict) -> Text {
     :exploit(exploit) => write_exploit(game, exploit)
     :clean(valuation) => write_clean(game, valuation)
   }
+}
+
+pub fn write_fix(original: Game, mended: Mended) -> Text {
+  proved require mended.verdict.is_true_of(mended.game)
+
+  verdict = write(mended.game, mended.verdict)
+  if mended.verdict is :exploit(_) {
+    return "No fix is within the limits. With every amount at its limit:\n\n{verdict}"
+  }
+
+  rows = changes_text(original, mended.game)
+  if rows.is_empty() {
+    "No change is needed.\n\n{verdict}"
+  } else {
+    "Fix found.\n\n{rows}\n{verdict}"
+  }
+}
+
+// Returns a row for each amount that differs, in the file's order.
+fn changes_text(original: Game, mended: Game) -> Text {
+  var text = ""
+  for allowance in original.allowances.sorted_by(
+    each => (each.line, each.place.side is :yields, each.place.at)
+  ) {
+    place = allowance.place
+    (was, now) = (original.amount(place).base, mended.amount(place).base)
+    if now == was { continue }
+    action = original.actions[place.action].name
+    item = original.items[original.amount(place).item]
+    text.add("line {allowance.line}: {action} {place.side.name} {now} {item}, was {was}\n")
+  }
+
+  text
 }
 
 fn write_exploit(game: Game, exploit: Exploit) -> Text {

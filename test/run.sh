@@ -29,6 +29,13 @@ echo 'perk Haggler: sell yields +50%' >> game
 expect_exit 1 "$PROGRAM" < game
 expect_text out 'Each round gains'
 
+for option in --fix --print-fixed; do
+  expect_exit 0 "$PROGRAM" $option game
+  expect_text out ' 7 gold'
+  expect_exit 3 sh -c '"$PROGRAM" $0 game > /dev/full' $option
+  expect_text err 'the output is incomplete'
+done
+
 expect_exit 2 "$PROGRAM" missing
 expect_text err 'no such file or folder'
 
