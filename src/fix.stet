@@ -2,7 +2,7 @@
 import big { Integer }
 import ./game { Amount, Game, Place, Side }
 import ./notation
-import ./rebalance
+import ./rebalance { Rebalancer }
 import ./search { Verdict }
 
 // A designer's file with new numbers, the game that it describes, and that game's verdict. That's
@@ -22,9 +22,13 @@ pub fn mend(file: [u8], game: Game) -> Mended {
   at_limits = with_numbers(file, game, limited)
   if at_limits.verdict is :exploit(_) { return at_limits }
 
-  fixed = with_numbers(file, game, rebalance.give_back(game, limited))
-  if fixed.verdict is :exploit(_) { panic("the fix that was found leaves a loop") }
-  fixed
+  var rebalancer = Rebalancer(game)
+  while rebalancer.sweep() {
+    fixed = with_numbers(file, game, rebalancer.game)
+    if fixed.verdict is :clean(_) { return fixed }
+  }
+
+  panic("a sweep finds a loop in a game that has one")
 }
 
 // The new file is read and judged afresh, so its verdict is the one that a plain run would give.

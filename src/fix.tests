@@ -25,6 +25,26 @@ test "a perk's percentage is of the new number, and is rounded" {
     == shop("10", "6", perk + "round yields up")
 }
 
+test "an amount gets its change back when one that outranks it has to change after all" {
+  // Under A alone the gem's sale would have to fall. Under B the pinned ring makes gems dearer.
+  file = """
+    items gold, gem, ring
+    buy gem: BUY gold -> 1 gem
+    sell gem: 1 gem -> SELL gold
+    craft ring: 1 gem -> 1 ring
+    sell ring: 1 ring -> 10 gold
+    adjust sell gem yields -100%
+    adjust buy costs +9
+    exclusive A, B
+
+    """
+
+  (a, b) = ("perk A: sell gem yields +5\n", "perk B: sell ring yields +3\n")
+  game = file + each(a + b, b + a)
+  expect fixed(game.replace("BUY", "10").replace("SELL", "9"))
+    == game.replace("BUY", "13").replace("SELL", "8")
+}
+
 test "a fix is exact for numbers of any size" {
   price = "1" + "0".repeat(100)
   expect fixed(shop(price, "7".repeat(120))) == shop(price, price)

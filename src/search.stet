@@ -139,6 +139,39 @@ fn descend(game: Game, take branch: Branch, odds: F64, edit rng: random.Rng) -> 
   }
 }
 
+// One pass over all of a game's cases, during which the game may change.
+pub type Sweep { waiting: List<Branch>, scout: Scout }
+
+pub fn Sweep.new(game: Game) -> Sweep {
+  root = Branch(game, Case {})
+  Sweep { waiting: [root], scout: Scout { root } }
+}
+
+// Goes on until it finds a legal build that has a loop. It stays at that case, and never goes back
+// to those that were clean.
+pub fn Sweep.next_looping_build(edit self, game: Game) -> List<Size>? {
+  while @waiting.size > 0 {
+    match take @waiting[@waiting.size - 1].solve(game) {
+      :looped(found) => return take found.build
+      :values(_) => _ = @waiting.pop()
+      :disputed(perk) => {
+        if @scout.look(game) is some(found) { return found.build }
+        branch = @waiting.remove(@waiting.size - 1)
+        @waiting.push(branch.skipping(perk))
+        @waiting.push(branch.taking(game, perk))
+      }
+    }
+  }
+
+  none
+}
+
+// Call this for each action whose amounts have changed.
+pub fn Sweep.revise(edit self, game: Game, action: Size) {
+  @scout.root.revise(game, action)
+  for edit branch in @waiting { branch.revise(game, action) }
+}
+
 // The solver starts with no perks but the case's own, and is told of another build for an action
 // only when that would spoil its values.
 fn Branch.new(game: Game, case: Case) -> Branch {
@@ -150,6 +183,14 @@ fn Branch.new(game: Game, case: Case) -> Branch {
 fn Branch.add(edit self, game: Game, trade: Trade) {
   @solver.add(gains(game.actions[trade.action], trade.build))
   @trades.push(trade)
+}
+
+fn Branch.revise(edit self, game: Game, action: Size) {
+  for at, trade in @trades {
+    if trade.action == action { @solver.withdraw(at) }
+  }
+
+  @add(game, Trade { action, build: copy @case.taken })
 }
 
 fn Branch.taking(self, game: Game, perk: Size) -> Branch {
@@ -183,7 +224,7 @@ fn Branch.solve(edit self, game: Game) -> Answer {
   }
 }
 
-fn gains(action: Action, build: [Size]) -> Vector {
+pub fn gains(action: Action, build: [Size]) -> Vector {
   Vector.new(action.items().map(item => Entry { at: item, number: action.gain(item, build) }))
 }
 

@@ -47,7 +47,7 @@ pub fn Solver.new(item_count: Size) -> Solver {
 pub fn Solver.add(edit self, take trade: Vector) {
   require (trade.entries.last()?.at else -1) < @rows.size
 
-  @rough_trades.push(trade.entries.map(entry => (entry.at, rough(entry.number))))
+  @rough_trades.push(rough_entries(trade))
   @trades.push(trade)
 }
 
@@ -64,6 +64,15 @@ pub fn Solver.withdraw(edit self, trade: Size) {
 
   @trades[trade] = Vector.new([])
   @rough_trades[trade].clear()
+}
+
+// Puts other gains in a trade's place.
+pub fn Solver.replace(edit self, trade: Size, take gains: Vector) {
+  require (gains.entries.last()?.at else -1) < @rows.size
+
+  @withdraw(trade)
+  @rough_trades[trade] = rough_entries(gains)
+  @trades[trade] = gains
 }
 
 pub fn Solver.solve(edit self) -> Outcome {
@@ -129,6 +138,10 @@ fn Solver.most_promising(self) -> Variable? {
   }
 
   best
+}
+
+fn rough_entries(trade: Vector) -> List<(Size, F64)> {
+  trade.entries.map(entry => (entry.at, rough(entry.number)))
 }
 
 fn rough(number: Integer) -> F64 { number.to_float() else F64(number.sign()) * F64.infinity() }

@@ -118,3 +118,18 @@ test "a loop is gone once one of its trades is withdrawn" {
   solver.withdraw(2)
   expect solver.solve() == :values([1, 2, 6].map(value => Integer.from_int(value)))
 }
+
+test "the outcome stands up as trades are replaced" (
+  drawn: List<[Gain; 5]>,
+  replacements: List<(u8, [Gain; 5])>,
+) {
+  var trades = drawn.map(trade => trade.map(gain => Int(gain)))
+  if trades.is_empty() { return }
+  var solver = solver_for(5, trades)
+  for (number, gains) in replacements {
+    at = Int(number) % trades.size
+    trades[at] = gains.map(gain => Int(gain))
+    solver.replace(at, vector(trades[at]))
+    if number < 192 { expect_to_stand_up(solver.solve(), 5, trades) }
+  }
+}
