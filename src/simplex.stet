@@ -47,7 +47,7 @@ pub fn Solver.new(item_count: Size) -> Solver {
 pub fn Solver.add(edit self, take trade: Vector) {
   require (trade.entries.last()?.at else -1) < @rows.size
 
-  @rough_trades.push(rough_entries(trade))
+  @rough_trades.push(trade.entries.map(entry => (entry.at, rough(entry.number))))
   @trades.push(trade)
 }
 
@@ -68,11 +68,21 @@ pub fn Solver.withdraw(edit self, trade: Size) {
 
 // Puts other gains in a trade's place.
 pub fn Solver.replace(edit self, trade: Size, take gains: Vector) {
-  require (gains.entries.last()?.at else -1) < @rows.size
+  // If the old trade is being made, the new one takes over first. They're usually so alike that
+  // this spares the many pivots of doing without either.
+  successor = @trades.size
+  @add(gains)
+  if @rows.any(row => row.variable == :trade(trade)) {
+    rates = @rates(:trade(successor))
+    if @leaving(rates) is some(leaving) { @pivot(:trade(successor), leaving, rates) }
+  }
 
   @withdraw(trade)
-  @rough_trades[trade] = rough_entries(gains)
-  @trades[trade] = gains
+  _ = @trades.swap_remove(trade)
+  _ = @rough_trades.swap_remove(trade)
+  if edit @rows.first_where(row => row.variable == :trade(successor)) is some(row) {
+    row.variable = :trade(trade)
+  }
 }
 
 pub fn Solver.solve(edit self) -> Outcome {
@@ -138,10 +148,6 @@ fn Solver.most_promising(self) -> Variable? {
   }
 
   best
-}
-
-fn rough_entries(trade: Vector) -> List<(Size, F64)> {
-  trade.entries.map(entry => (entry.at, rough(entry.number)))
 }
 
 fn rough(number: Integer) -> F64 { number.to_float() else F64(number.sign()) * F64.infinity() }
