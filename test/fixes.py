@@ -1,0 +1,99 @@
+#!/usr/bin/env python3
+"""Has the built program fix games of 300 items, and audits what it prints as open_world.py does."""
+import copy
+import os
+import random
+import re
+import subprocess
+import sys
+import time
+from fractions import Fraction
+
+sys.dont_write_bytecode = True
+from open_world import audit, open_world, replay
+
+
+def with_few_perks(world):
+    """Replaces the perks with two pairs of rivals, which between them touch most actions."""
+    world.perks = {
+        "Haggler": [("sell", None, "yields", 15)],
+        "Regular": [("buy", None, "costs", -15)],
+        "Thrifty": [("craft", None, "costs", -20)],
+        "Master": [("craft", None, "yields", 25)],
+    }
+    world.groups = [["Haggler", "Regular"], ["Thrifty", "Master"]]
+    return world
+
+
+def overpriced(world, count):
+    """Has vendors pay about four times as much for some of the items."""
+    for name in random.Random(1).sample([name for name in world.actions if name.startswith("sell")], count):
+        yields = amounts(world, name, "yields")
+        yields["gold"] = 4 * yields["gold"] + 5
+    return world
+
+
+def amounts(world, name, side):
+    return world.actions[name][1 if side == "costs" else 2]
+
+
+def with_numbers(world, numbers):
+    world = copy.deepcopy(world)
+    for (name, side, item), number in numbers.items():
+        amounts(world, name, side)[item] = number
+    return world
+
+
+def limits_of(world, adjustments):
+    """The limit of each amount that may change, by rank. No two adjustments may match the same one."""
+    return {
+        (name, side, item): count + int(Fraction(count * percent, 100))
+        for verb, side, percent in adjustments or [("sell", "yields", -100)]
+        for name in world.actions
+        if name.split()[0] == verb
+        for item, count in amounts(world, name, side).items()
+    }
+
+
+def output_of(text, options, exit_code):
+    done = subprocess.run([os.environ["PROGRAM"], *options], input=text, capture_output=True, text=True, timeout=30)
+    assert (done.returncode, done.stderr) == (exit_code, ""), (options, done.returncode, done.stderr)
+    return done.stdout
+
+
+def run(title, world, least_changes, adjustments=()):
+    rules = "".join(f"adjust {verb} {side} {percent:+}%\n" for verb, side, percent in adjustments)
+    began = time.monotonic()
+    heading, rows, verdict = output_of(world.text() + rules, ["--fix"], 0).split("\n\n", 2)
+    seconds = time.monotonic() - began
+    assert heading == "Fix found."
+
+    limits, lines, numbers = limits_of(world, adjustments), world.text().split("\n"), {}
+    for row in rows.split("\n"):
+        parts = re.fullmatch(r"line (\d+): (.*) (costs|yields) (\d+) (.*), was (\d+)", row)
+        line, name, side, now, item, was = parts.groups()
+        now, was, limit = int(now), int(was), limits[name, side, item]
+        assert lines[int(line) - 1].startswith(name + " [") and amounts(world, name, side)[item] == was, row
+        assert was < now <= limit or limit <= now < was, row
+        numbers[name, side, item] = now
+    assert len(numbers) >= least_changes, len(numbers)
+
+    mended = with_numbers(world, numbers)
+    assert output_of(world.text() + rules, ["--print-fixed"], 0) == mended.text() + rules
+    assert output_of(mended.text() + rules, [], 0) == verdict
+    cases = audit(mended, verdict)
+
+    # One step less leaves a loop, even with all that are given up earlier at their limits.
+    for place in random.Random(0).sample(list(numbers), 8):
+        earlier = dict(list(limits.items())[: list(limits).index(place)])
+        step_back = -1 if place[1] == "costs" else 1
+        less = with_numbers(mended, earlier | {place: numbers[place] + step_back})
+        replay(less, output_of(less.text(), [], 1))
+    print(f"{title}: {len(limits)} amounts, {len(numbers)} changes, {cases}, {seconds:.2f} s", flush=True)
+
+
+if __name__ == "__main__":
+    anything = [("sell", "yields", -50), ("salvage", "yields", -100), ("buy", "costs", 300), ("craft", "yields", -50)]
+    run("sales only", overpriced(with_few_perks(open_world(0, 300)), 110), 100)
+    run("much to adjust", overpriced(with_few_perks(open_world(0, 300)), 110), 100, anything)
+    run("forty perks", overpriced(open_world(0, 300), 10), 10)
