@@ -1,6 +1,6 @@
 # goldloop
 
-Searches a game's recipes, vendor prices, salvage rules and perks for a loop that creates goods from nothing. If there is one, it prints an exploit that you can play. If not, it prints item values under which no action makes a profit, which proves that there's none. The answer is exact, for numbers of any size.
+Searches a game's recipes, vendor prices, salvage rules and perks for a loop that creates goods from nothing. If there is one, it prints an exploit that you can play. If not, it prints item values under which no action makes a profit, which proves that there's none. The answer is exact, for numbers of any size. It can also say which amounts to change, and by how much, to close every loop.
 
     stet build -o tmp/goldloop
     tmp/goldloop examples/riverwood.txt
@@ -66,7 +66,50 @@ Without its `exclusive` line, it has a loop:
 
     Each round gains 2 gold, and uses nothing up.
 
-It shows one exploit at a time, so mend the game and run it again.
+It shows one exploit at a time. To close every loop in one run, ask for a fix.
+
+## Fixing a game
+
+Say which amounts you'd give up, by lines of `adjust` and one effect, which is written and matched as a perk's is:
+
+    adjust sell yields -25% gold
+    adjust buy [weapons] costs +3
+
+- Each amount that a line matches may move from its written number, in whole steps, as far as that limit. A percentage is of the written number, and is never overstepped: 130 with -12.5% may fall to 114. Nothing falls below 0.
+- Yields may only fall, and costs only rise. A line that goes the other way, or matches nothing, is a mistake, even in a plain run. A limit of zero, with either sign, pins an amount.
+- An amount that several lines match belongs to the last of them alone.
+- With no `adjust` line, every yield of a `sell` action may fall to 0.
+- Tools and perks never change. Perks and rounding apply to the new numbers.
+
+A fix leaves no loop under any legal choice of perks. The amounts are ranked by their `adjust` line, then by their action's line, and then from left to right. The last changes as little as any fix allows, then the one before it, and so on. So **what you list first is given up first.**
+
+Perks past -100% can make a larger change help the player. Only in such a game, the fix may be any that's within the limits, and you may get the exploit at the limits even though a smaller change would do.
+
+**`goldloop --fix [FILE]`** prints one of three reports. Each ends with just what a plain run prints for that game.
+
+| It begins | Then come | Exit code |
+|-|-|-|
+| `No change is needed.` | the game's verdict | 0 |
+| `Fix found.` | the changes in the file's order, and the mended game's verdict | 0 |
+| `No fix is within the limits. With every amount at its limit:` | that game's exploit | 1 |
+
+For the game with a loop above, which has no `adjust` line:
+
+    Fix found.
+
+    line 6: sell ring yields 11 gold, was 12
+
+    No loop exists. No action makes a profit under these values, in gold.
+    They hold for every legal choice of perks.
+
+      gold    1
+      ore     4
+      ring   12
+      anvil   1
+
+**`goldloop --print-fixed [FILE]`** prints your file with the same fix made, and exits with 0. Only the changed numbers differ. Comments, spacing, line endings and `adjust` lines stay, and an amount that falls to 0 stays listed. A clean game comes out as it went in. If there's no fix, it prints nothing, says `no fix` on standard error, and exits with 1.
+
+Neither option writes a file, so send the output to a new one. Giving both is refused with exit code 2. Standard input, mistakes and lost output work as in a plain run.
 
 ## What's proved, and what's tested
 
@@ -75,8 +118,11 @@ It shows one exploit at a time, so mend the game and run it again.
 - an exploit whose perks don't exclude each other
 - an exploit with no needless perk: without any one of its perks, the rest make no loop at all
 - values that are all above zero, and under which no action makes a profit, for every legal choice of perks
+- a fix whose file, when it's read afresh, has such values
+- a fix whose file describes the same game, apart from amounts that may be adjusted, each between its written number and its limit
 
 **Proved.**
+- The limit that an effect sets on a number is the furthest whole step that doesn't overstep it or go below 0. Finding which `adjust` line an amount belongs to is only tested.
 - If there are such values, then no sequence of actions, under any one legal choice of perks, gains something without losing something else.
 - An exploit's steps can't be played in their order with less of any item than it starts with.
 - An amount is rounded down, up or to the nearest as its rule says, and stops at zero.
@@ -84,12 +130,13 @@ It shows one exploit at a time, so mend the game and run it again.
 - Reordering the perks' effects for the search changes no amount.
 - Reducing a value to the fraction that's printed doesn't change it.
 
-**Where the proofs stop.** The checks hold an answer to the game as it was read, and end before the answer is turned into text. Nothing proves that the search ends, or that its answer passes.
+**Where the proofs stop.** The checks hold an answer to the game as it was read, and end before the answer is turned into text, apart from a fixed file, whose bytes are what's checked. Nothing proves that the search ends, or that its answer passes.
 
 **Only tested.**
 - *That the file means what's described above.* Drawn games use every part of the notation, in shuffled lines. Each amount that's read is compared with a plain model's (src/toy.tests), under every set of perks.
 - *That a mistake is refused, at the right line.* Bad lines are put into drawn games, and one-key slips are tried at every position of a sample. Names made of the notation's own words and marks have to be refused, or to work like any other. A slip in a declaration may be reported at a line that uses the name. One that leaves a valid game, such as a wrong digit, can't be noticed.
 - *That the printed text is true.* For 3,000 drawn games, src/audit.tests reads the report, and replays the exploit or tries every case's fractions in the model. test/open_world.py does so for games of 400 items and 1,200 actions.
+- *That a fix is the one that ranks first, and that only its numbers differ in the file.* For 1,000 drawn games, src/fix.tests compares the file with the model's, byte for byte, and sees that one step less of any change leaves a loop. Where there are few choices, it tries them all in order. test/fixes.py audits the reports for games of 300 items.
 - *That the search reaches an answer,* in those same games, and that an exploit is short, in a few examples.
 
 ## Speed
@@ -102,3 +149,7 @@ These kinds of game are slower, and a large one may not finish in practice:
 - Among many such perks, an exploit is slow to find if it needs just the right choice of many. With thirty pairs, one that needs a perk from two of them takes 0.2 s, from six 7 s, and from eight a minute.
 - Perks with a catch on the same action are slow if nearly every set of them is a different bargain, and none is plainly better than another. With bonuses such as `+3.17%` and penalties of exactly twice that, 24 perks take 1 to 2 s, and 40 gave no answer in 100 s.
 - Recipes with no tiers, where anything is made from anything, make the fractions huge. 600 such recipes take 20 s.
+
+A fix of over a hundred changes, in a game of 300 items and a few perks, takes 1 to 2 s. Three hundred changes among 3,000 items take 20 s. A fix is slower in these games:
+- It leaves loops that just break even, so the mended game can have many more cases than you're used to, and the fix goes through them at least twice. With 40 perks and 110 lowered sales there are 276 cases. A plain run of the mended game then takes 6 s, and the fix 16 s. With every cost and yield of its recipes adjustable too, it takes a minute and a half.
+- Each change costs more where a loop has many steps. A chain of 300 recipes takes 20 s, and 240 recipes with no tiers take 15 s.

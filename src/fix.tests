@@ -26,7 +26,7 @@ test "a perk's percentage is of the new number, and is rounded" {
 }
 
 test "an amount gets its change back when one that outranks it has to change after all" {
-  // Under A alone the gem's sale would have to fall. Under B the pinned ring makes gems dearer.
+  // Under A alone, the gem's sale would fall to 5. But under B, gems have to cost more.
   file = """
     items gold, gem, ring
     buy gem: BUY gold -> 1 gem
