@@ -151,5 +151,5 @@ These kinds of game are slower, and a large one may not finish in practice:
 - Recipes with no tiers, where anything is made from anything, make the fractions huge. 600 such recipes take 20 s.
 
 A fix of over a hundred changes, in a game of 300 items and a few perks, takes 1 to 2 s. Three hundred changes among 3,000 items take 20 s. A fix is slower in these games:
-- It leaves loops that just break even, so the mended game can have many more cases than you're used to, and the fix goes through them at least twice. With 40 perks and 110 lowered sales there are 276 cases. A plain run of the mended game then takes 6 s, and the fix 16 s. With every cost and yield of its recipes adjustable too, it takes a minute and a half.
+- It leaves loops that just break even, so the mended game can have many more cases than you're used to, and the fix goes through them at least twice. With 40 perks and 110 lowered sales there are 276 cases. A plain run of the mended game then takes 6 s, and the fix 16 s. If its purchases, recipes and salvage may be adjusted too, the fix takes a minute and a half.
 - Each change costs more where a loop has many steps. A chain of 300 recipes takes 20 s, and 240 recipes with no tiers take 15 s.
