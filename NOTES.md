@@ -2,7 +2,7 @@
 
 ## Open questions
 
-- **Is an action that only has `[sell]` in its brackets a `sell` action?** We assume so, since that's how an effect matches. A file with no `adjust` line is treated as if it said `adjust sell yields -100%`, except that it needn't have anything to sell.
+None.
 
 ## Rules that must always hold
 
@@ -14,6 +14,7 @@
 6. A mistake in my file is refused with its line number. It's never skipped, since that could hide a loop.
 7. A fix really closes every loop: the file that `--print-fixed` gives me is clean, for every legal choice of perks.
 8. A fix changes only the amounts that I allowed, and never past their limits.
+9. Every number that a fix changes is a multiple of what its `adjust` line asks for.
 
 ## Other rules
 
@@ -31,6 +32,9 @@
 - If an exploit's only perk is named `none`, the report says `Perks: none [the perk with that name]`.
 - The starting inventory is the least that the printed order needs. The order aims to need only money and tools.
 - The values are one proof among many, and aren't suggested prices.
-- An `adjust` line isn't a mistake just because later lines take all of its amounts, or because its percentage comes to less than one item. Its direction goes by its sign, so `yields +0.1%` is a mistake even then.
+- An `adjust` line isn't a mistake just because later lines take all of its amounts, because its percentage comes to less than one item, or because it has no multiple within its limit. Its direction goes by its sign, so `yields +0.1%` is a mistake even then.
+- An amount with `multiples of` is "at its limit" at the furthest multiple that doesn't overstep that limit. If there's none, it keeps its written number.
+- The number in `multiples of` is written as a count is: digits alone, which may have leading zeros.
+- A file with no `adjust` line is treated as if it said `adjust sell yields -100%`, except that it needn't have anything to sell. An action with `[sell]` in its brackets is a `sell` action.
 - Any `adjust` line, even one that only pins an amount, ends the default that `sell` yields may fall.
 - `--print-fixed` writes a changed number without leading zeros, and leaves them on one that it doesn't change.
