@@ -1,6 +1,7 @@
 // What a fix is, and the check that each one has to pass before it's printed.
 import big { Integer }
 import ./game { Amount, Game, Place, Side }
+import ./multiples
 import ./notation
 import ./rebalance { Rebalancer }
 import ./search { Verdict }
@@ -42,7 +43,8 @@ fn with_numbers(file: [u8], original: Game, proposed: Game) -> Mended {
   Mended { file: rewritten, game, verdict: search.judge(game) }
 }
 
-// The games differ only in amounts that may be adjusted, and none of those is past its limit.
+// The games differ only in amounts that may be adjusted. Each new number is a multiple of its unit,
+// and isn't past its limit.
 pub spec fn changes_only_as_allowed(game: Game, mended: Game) -> Bool {
   mended.items == game.items
     and mended.perks == game.perks
@@ -69,6 +71,7 @@ spec fn are_allowed(
           and allowance.place.side == side
           and allowance.place.at == at
           and is_between(amount.base.value(), after[at].base.value(), allowance.limit.value())
+          and after[at].base.value().floor_mod(allowance.unit.value()) == 0
       })
   }
 }
@@ -130,6 +133,8 @@ fn has_same_rules(before: Amount, after: Amount) -> Bool {
 fn may_move(game: Game, place: Place, written: Integer, number: Integer) -> Bool {
   direction = number.compare(written)
   direction == 0 or game.allowances.any(allowance => {
-    allowance.place == place and number.compare(allowance.limit) != direction
+    allowance.place == place
+      and number.compare(allowance.limit) != direction
+      and multiples.is_multiple(number, allowance.unit)
   })
 }

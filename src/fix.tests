@@ -63,6 +63,43 @@ test "a fix is clean even where a larger change helps the player" {
   expect fixed(shop("10", "15", rules + "-4")) is none
 }
 
+const in_fives = "adjust sell yields -100%; multiples of 5\n"
+
+test "a changed number is round, and one that needn't change stays as it's written" {
+  expect fixed(shop("47", "63", in_fives)) == shop("47", "45", in_fives)
+  expect fixed(shop("47", "48", in_fives)) == shop("47", "45", in_fives)
+  expect fixed(shop("47", "47", in_fives)) == shop("47", "47", in_fives)
+  expect fixed(shop("3", "4", in_fives)) == shop("3", "0", in_fives)
+}
+
+test "it's the number in the file that's round, before perks" {
+  rules = in_fives + "perk A: sell yields +3"
+  expect fixed(shop("47", "63", rules)) == shop("47", "40", rules)
+}
+
+test "a later amount's round number can spare an earlier one its change" {
+  rules = "adjust sell yields -5; multiples of 2\nadjust buy costs +50; multiples of 25"
+  expect fixed(shop("101", "123", rules)) == shop("125", "123", rules)
+  expect fixed(shop("101", "127", rules)) == shop("125", "124", rules)
+}
+
+test "there's no fix if only a number that isn't round would do" {
+  rules = "adjust sell yields -{each(4, 7)}; multiples of 5"
+  expect fixed(shop("49", "53", rules)) is none
+}
+
+test "a unit can be of any size" {
+  zeros = "0".repeat(6000)
+  rules = "adjust buy costs +9{zeros}; multiples of 2{zeros}"
+  expect fixed(shop("1", "3{zeros}", rules)) == shop("4{zeros}", "3{zeros}", rules)
+}
+
+test "the check refuses a new number that isn't round" {
+  game = notation.read(shop("47", "63", in_fives))
+  expect passes_check(game, notation.read(shop("47", each("63", "60", "0"), in_fives)))
+  expect not passes_check(game, notation.read(shop("47", each("65", "58", "47"), in_fives)))
+}
+
 test "the check refuses any other change" {
   rules = "perk A: sell yields +10%\nadjust sell yields -3\ncraft gem: 9 gold -> 0 gem; needs 1 gem"
   file = shop("10", "15", rules)

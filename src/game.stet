@@ -3,6 +3,7 @@
 // Items, actions and perks are referred to by their positions in the Game's lists. A *build* is a
 // list of the perks that a player has taken.
 import big { Integer }
+import ./multiples { Unit }
 
 pub data Game {
   items: List<Text>,
@@ -51,7 +52,9 @@ pub table Side | default_rounding: Rounding {
 pub data Place { action: Size, side: Side, at: Size }
 
 // An amount that a fix may change, the line that it's written on, and the furthest that it may go.
-pub data Allowance { place: Place, line: Int, limit: Integer }
+// Any number that it's changed to is a multiple of the unit, and so is the limit, unless that's the
+// written number.
+pub data Allowance { place: Place, line: Int, limit: Integer, unit: Unit }
 
 pub const million = 1_000_000
 

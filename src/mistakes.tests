@@ -63,6 +63,21 @@ const bad_lines: List<Text> = [
   "adjust craft spare yields -0 gold",
   "adjust craft spare yields -1; craft spare costs +1",
   "adjust craft spare needs +1",
+  "adjust craft spare yields -1;",
+  "adjust craft spare yields -1 multiples of 5",
+  "adjust craft spare yields -1; multiples of 0",
+  "adjust craft spare yields -1; multiples of 5; multiples of 5",
+  "adjust craft spare yields +1; multiples of 5",
+  "adjust craft spares yields -1; multiples of 5",
+  "adjust ; multiples of 5",
+  "multiples of 5",
+  "items coal; multiples of 5",
+  "tags hot; multiples of 5",
+  "round yields up; multiples of 5",
+  "craft coal: 1 gold -> 1 Sword; multiples of 5",
+  "craft coal: 1 gold -> 1 Sword; needs 1 gold; multiples of 5",
+  "perk New: craft spare yields +1; multiples of 5",
+  "exclusive Haggler, Iron Will; multiples of 5",
   "adjust coal: 1 gold -> 1 Sword",
   "exclusive Haggler",
   "exclusive Haggler haggler",
@@ -98,6 +113,7 @@ const uses_of_a_name: List<Text> = [
   "buy NAME: nothing -> 1 gold\nperk P: buy NAME yields +1",
   "perk NAME: sell yields +1\nperk P: sell yields +1\nexclusive P, NAME",
   "items NAME\nbuy NAME: 1 NAME -> 2 NAME\nadjust buy NAME yields -1 NAME",
+  "items NAME\nbuy NAME: 1 NAME -> 9 NAME\nadjust buy NAME yields -7 NAME; multiples of 5",
 ]
 
 // Returns the game with its names left out, or none if it's refused.

@@ -5,6 +5,7 @@ import big { Integer, Nat }
 import ./game {
   Action, Allowance, Amount, Bonus, Change, Game, Perk, Place, Rounding, Side, million,
 }
+import ./multiples { Unit }
 
 pub data Mistake { line: Int?, message: Text }
 
@@ -312,30 +313,43 @@ fn Reader.places(self, effect: Effect) -> List<Place> {
   places
 }
 
-// Reads "adjust sell yields -25% gold".
+// Reads "adjust sell yields -25% gold; multiples of 5".
 fn Reader.read_adjustment(edit self, line: Line) {
-  effect = @effect(line, line.after_keyword())
+  (written, ending) = line.after_keyword().cut(';')
+  effect = @effect(line, written)
   if effect.bonus.sign() == if effect.side is :yields { 1 } else { -1 } {
     fail line.mistake("a fix may only lower yields and raise costs")
   }
 
   places = @places(effect)
-  if places.is_empty() { fail line.matches_nothing(line.after_keyword()) }
-  @allow(places, effect.bonus)
+  if places.is_empty() { fail line.matches_nothing(written) }
+  unit = read_unit(ending else "multiples of 1") else fail line.mistake(
+    "expected only an ending such as 'multiples of 5' after the ';', "
+      + "with a whole number that's at least 1"
+  )
+
+  @allow(places, effect.bonus, unit)
+}
+
+// Reads "multiples of 5".
+fn read_unit(ending: Str) -> Unit? {
+  Unit.of(try whole_number(try ending.trim().strip_prefix("multiples of ")))
 }
 
 fn Reader.allow_cheaper_sales(edit self) {
   bonus = Bonus.millionths_of_base(Integer.from_int(-million))
-  @allow(@places(Effect { target: "sell", tags: [], side: :yields, bonus, item: none }), bonus)
+  sales = Effect { target: "sell", tags: [], side: :yields, bonus, item: none }
+  @allow(@places(sales), bonus, Integer.from_int(1))
 }
 
 // An amount belongs to the last line that matches it, and takes that line's rank.
-fn Reader.allow(edit self, places: [Place], bonus: Bonus) {
+fn Reader.allow(edit self, places: [Place], bonus: Bonus, unit: Unit) {
   taken_over = Set.of(places)
   @game.allowances.retain(allowance => not taken_over.has(allowance.place))
   for place in places {
-    limit = bonus.limit(@game.amount(place).base)
-    @game.allowances.push(Allowance { place, line: @action_lines[place.action], limit })
+    base = @game.amount(place).base
+    limit = multiples.furthest(base, bonus.limit(base), unit)
+    @game.allowances.push(Allowance { place, line: @action_lines[place.action], limit, unit })
   }
 }
 

@@ -231,6 +231,27 @@ test "an amount has the limit and the rank of the last line that matches it" {
     == "3: 1, 4: 100, 5: 26, 3: 9"
 }
 
+test "an ending moves a limit back to a multiple, or to the written number if there's none" {
+  expect limits_with("adjust sell yields -50%; multiples of 3") == "3: 6, 3: 2, 4: 102"
+  expect limits_with("adjust sell yields -100%;multiples  of 007 ") == "3: 0, 3: 0, 4: 0"
+  expect limits_with("adjust buy costs +14; multiples of 10") == "5: 30"
+  expect limits_with("adjust buy costs +{each(0, 4)}; multiples of 10") == "5: 25"
+}
+
+test "an amount has the ending of the last line that matches it, even if that has none" {
+  (round, plain) = ("adjust sell yields -9; multiples of 4\n", "adjust sell gem yields -9\n")
+  expect limits_with(round + plain) == "3: 4, 3: 0, 4: 191"
+  expect limits_with(plain + round) == "3: 4, 3: 0, 4: 192"
+}
+
+test "an ending is given once, with a whole number that's at least 1" {
+  numbers = ["", "0", "00", "-5", "+5", "2.5", "5.0", "5%", "1,000", "5 5", "five", "5 gold", "5;"]
+  others = ["", "5", "multiple of 5", "Multiples of 5", "multiples of5", "; multiples of 5"]
+  endings = numbers.map(number => "multiples of {number}") + others.map(other => "{other}")
+  ending = each(endings + ["multiples of 5; multiples of 5"])
+  expect refusal("adjust buy costs +9; {ending}").starts_with("3: expected only an ending")
+}
+
 test "an 'adjust' line has to go against the player, and match something" {
   expect refusal("adjust buy {each("yields +1", "yields +0.1%", "costs -1", "costs -0.1%")}")
     == "3: a fix may only lower yields and raise costs"

@@ -10,7 +10,8 @@
 // since each build moves some amount toward its limit and leaves those that rank after it alone.
 import big { Integer }
 import random
-import ./game { Game, Place }
+import ./game { Allowance, Game, Place }
+import ./multiples
 import ./profit { perks_pushing }
 import ./search { Sweep, gains }
 import ./simplex { Solver }
@@ -23,7 +24,8 @@ pub type Rebalancer {
   rng: random.Rng = random.new(0),
 }
 
-// The loop that there would be if an amount changed by one step less.
+// The loop that there would be if an amount changed by one step less. A step leads to the next
+// number that the amount may have, which is its written one or a multiple of its unit.
 data Witness { actions: List<Size>, build: List<Size> }
 
 // A game as one build plays it, with a solver that's kept as its numbers change.
@@ -108,14 +110,13 @@ fn Trial.set(edit self, place: Place, number: Integer) {
 // Moves an amount as close to the wanted number as loops allow, by bisection. If it stops short,
 // this returns the loop that's in the way.
 fn Trial.move_toward(edit self, rank: Size, wanted: Integer) -> Witness? {
-  place = copy @game.allowances[rank].place
+  Allowance { place, unit, .. } = copy @game.allowances[rank]
   var safe = copy @game.amount(place).base, unsafe = copy wanted
   if safe == wanted { return none }
 
   @set(place, wanted)
   var witness = try @stubborn_loop(rank)
-  while safe.sub(unsafe).abs().to_int() != 1 {
-    middle = safe.add(unsafe).shr(1)
+  while multiples.midway(safe, unsafe, unit) is some(middle) {
     @set(place, middle)
     if @stubborn_loop(rank) is some(found) {
       (unsafe, witness) = (middle, found)
