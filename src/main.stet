@@ -20,6 +20,10 @@ import ./search { Verdict }
 // action may fall to 0. Either option exits with 0 if the game is clean or can be fixed, and 1 if
 // there's no fix. Neither writes a file, and they can't be given together.
 //
+// An `adjust` line may end with `; multiples of N`, where N is a whole number that's at least 1.
+// If a fix changes one of that line's amounts, the new number is a multiple of N, which may be 0.
+// An amount that it doesn't change keeps its written number, round or not.
+//
 // The file, or standard input if there's none, has lines like these:
 //
 // items gold, ore, ring, anvil
@@ -32,7 +36,7 @@ import ./search { Verdict }
 // exclusive Haggler, Jeweler
 // round yields nearest
 // adjust sell yields -25% gold
-// adjust buy costs +3
+// adjust buy costs +10; multiples of 5
 data Options {
   file: cli.FileOrDash?,
   fix: Bool,          // list the changes of a fix, and then the verdict

@@ -391,3 +391,214 @@ test "the two options can't be given together" with scenarios {
     }
   })
 }
+
+test "--fix keeps a changed price round, and leaves the others as written" with scenarios {
+  input = """
+    items gold, gem, pelt
+    buy gem: 100 gold -> 1 gem
+    sell gem: 1 gem -> 130 gold
+    buy pelt: 40 gold -> 1 pelt
+    sell pelt: 1 pelt -> 33 gold
+    perk Haggler: sell yields +10%
+    adjust sell yields -100% gold; multiples of 5
+
+    """
+
+  stdout = """
+    Fix found.
+
+    line 3: sell gem yields 90 gold, was 130
+
+    No loop exists. No action makes a profit under these values, in gold.
+    They hold for every legal choice of perks.
+
+      gold   1
+      gem   99
+      pelt  36
+
+    """
+
+  with_tool(() => {
+    expect run_command("--fix", input) == CommandResult { stdout }
+  })
+}
+
+test "--fix changes an earlier amount less once a later one is round" with scenarios {
+  input = """
+    items gold, gem
+    buy gem: 100 gold -> 1 gem
+    sell gem: 1 gem -> 130 gold
+    adjust sell yields -20
+    adjust buy costs +50; multiples of 25
+
+    """
+
+  stdout = """
+    Fix found.
+
+    line 2: buy gem costs 125 gold, was 100
+    line 3: sell gem yields 125 gold, was 130
+
+    No loop exists. No action makes a profit under these values, in gold.
+
+      gold    1
+      gem   125
+
+    """
+
+  with_tool(() => {
+    expect run_command("--fix", input) == CommandResult { stdout }
+  })
+}
+
+test "--fix goes by the ending of the line that an amount belongs to" with scenarios {
+  input = """
+    items gold, gem, bread
+    tags food
+    buy gem: 47 gold -> 1 gem
+    sell gem: 1 gem -> 60 gold
+    buy bread [food]: 7 gold -> 1 bread
+    sell bread [food]: 1 bread -> 9 gold
+    adjust sell yields -100%; multiples of 10
+    adjust sell [food] yields -100%
+
+    """
+
+  stdout = """
+    Fix found.
+
+    line 4: sell gem yields 40 gold, was 60
+    line 6: sell bread yields 7 gold, was 9
+
+    No loop exists. No action makes a profit under these values, in gold.
+
+      gold    1
+      gem    40
+      bread   7
+
+    """
+
+  with_tool(() => {
+    expect run_command("--fix", input) == CommandResult { stdout }
+  })
+}
+
+test "--fix shows the exploit at the limits if no round number is a fix" with scenarios {
+  input = """
+    items gold, gem
+    buy gem: 100 gold -> 1 gem
+    sell gem: 1 gem -> 130 gold
+    adjust sell yields -10; multiples of 5
+
+    """
+
+  stdout = """
+    No fix is within the limits. With every amount at its limit:
+
+    Exploit found.
+
+    Perks: none
+    Start with: 100 gold
+
+    1. buy gem, once
+       each time: 100 gold -> 1 gem
+       you have:  1 gem
+    2. sell gem, once
+       each time: 1 gem -> 120 gold
+       you have:  120 gold
+
+    Each round gains 20 gold, and uses nothing up.
+
+    """
+
+  with_tool(() => {
+    expect run_command("--fix", input) == CommandResult { exit_code: 1, stdout }
+  })
+}
+
+test "a round fix's limit is the last multiple that it can reach" with scenarios {
+  input = """
+    items gold, gem
+    buy gem: 98 gold -> 1 gem
+    sell gem: 1 gem -> 130 gold
+    adjust sell yields -33; multiples of 5
+    adjust buy costs +1; multiples of 5
+
+    """
+
+  with_tool(() => {
+    report = run_command("--fix", input)
+    expect report.exit_code == 1 and report.stdout.starts_with("No fix is within the limits.")
+    expect report.stdout.contains(" 98 gold -> 1 gem\n")
+      and report.stdout.contains(" 1 gem -> 100 gold\n")
+    expect run_command("--print-fixed", input)
+      == CommandResult { exit_code: 1, stderr: "goldloop: no fix is within the limits\n" }
+  })
+}
+
+fn gem_stall(gem: Int, pebble: Int) -> Text {
+  [
+    "items gold, gem, pebble",
+    "buy gem: 48 gold -> 1 gem",
+    "sell gem:    1 gem    -> {gem} gold  # 55 since the beta",
+    "buy pebble: 3 gold -> 1 pebble",
+    "sell pebble: 1 pebble ->  {pebble} gold",
+    "",
+    "adjust sell yields -100% gold ;  multiples of 5 # shop rule",
+    "",
+  ].join("\r\n")
+}
+
+test "--print-fixed writes round numbers, and leaves the ending as it was" with scenarios {
+  with_tool(() => {
+    write_file("game.txt", gem_stall(55, 4))
+    expect run_command("--print-fixed game.txt") == CommandResult { stdout: gem_stall(45, 0) }
+  })
+}
+
+test "a plain run ignores an ending" with scenarios {
+  input = """
+    items gold, gem
+    buy gem: 10 gold -> 1 gem
+    sell gem: 1 gem -> 12 gold
+    adjust sell yields -100%; multiples of 5
+
+    """
+
+  stdout = """
+    Exploit found.
+
+    Perks: none
+    Start with: 10 gold
+
+    1. buy gem, once
+       each time: 10 gold -> 1 gem
+       you have:  1 gem
+    2. sell gem, once
+       each time: 1 gem -> 12 gold
+       you have:  12 gold
+
+    Each round gains 2 gold, and uses nothing up.
+
+    """
+
+  with_tool(() => {
+    expect run_command("", input) == CommandResult { exit_code: 1, stdout }
+  })
+}
+
+test "a wrong ending is refused, with or without an option" with scenarios {
+  shop = "items gold, gem\nbuy gem: 10 gold -> 1 gem\nsell gem: 1 gem -> 12 gold\n"
+  (line, rules) = each(
+    (4, "adjust sell yields -100%; multiples of 0\n"),
+    (5, "adjust buy costs +10; multiples of 5\nadjust sell yields -100%; multiples of 2.5\n"),
+  )
+
+  stderr = "goldloop: line {line}: expected only an ending such as 'multiples of 5' after the ';', "
+    + "with a whole number that's at least 1\n"
+
+  with_tool(() => {
+    expect run_command(each("", "--fix", "--print-fixed"), input: shop + rules)
+      == CommandResult { exit_code: 2, stderr }
+  })
+}
