@@ -123,9 +123,11 @@ fn is_clean(toy: Toy, seed: u64) -> Bool {
   search.judge(notation.read(toy.written(seed))) is :clean(_)
 }
 
+// A step takes an amount to the next number that it may have.
 fn with_changes(take toy: Toy, leeways: [Leeway], steps: [Int]) -> Toy {
   for at, leeway in leeways {
-    toy.number(leeway) += if leeway.side is :costs { steps[at] } else { -steps[at] }
+    number = toy.choices(leeway)[steps[at]]
+    toy.number(leeway) = number
   }
 
   toy
@@ -146,17 +148,17 @@ fn first_fix(toy: Toy, seed: u64, leeways: [Leeway], most: [Int]) -> List<Int>? 
 // Holds a drawn game's fix to the model, and returns what kind it was.
 fn try_toy(toy: Toy, seed: u64) -> Text {
   (file, leeways) = (toy.written(seed), toy.leeways(seed))
-  most = leeways.map(leeway => (leeway.limit - toy.number(leeway)).abs())
+  most = leeways.map(leeway => toy.choices(leeway).size - 1)
   game = notation.read(file)
   mended = mend(file, game)
-  steps = game.allowances.map(allowance => {
-    moved = mended.game.amount(allowance.place).base.sub(game.amount(allowance.place).base)
-    moved.abs().to_int() else panic("too large for the model")
+  steps = List.filled_by(game.allowances.size, at => {
+    number = mended.game.amount(game.allowances[at].place).base
+    toy.choices(leeways[at]).find(number.to_int() else panic("too large for the model"))
+      else panic("{number} isn't round, or is past its limit")
   })
 
   changed = with_changes(toy, leeways, steps)
   expect mended.file.utf8() == changed.written(seed)
-  for at, count in steps { expect count <= most[at] }
   if is_clean(toy, seed) {
     expect steps.sum() == 0 and mended.verdict is :clean(_)
     return "clean"
@@ -199,8 +201,29 @@ test "the model's games reach every kind of fix" {
   }
 }
 
+fn try_with_endings(seed: u64) -> Text {
+  try_toy(Toy.with_endings(seed, scale: if seed % 3 == 0 { 1 } else { 8 }), seed)
+}
+
+test "a drawn game gets the round fix that the model ranks first" (seed: u64) {
+  _ = try_with_endings(seed)
+}
+
+test "the model's games with endings reach every kind of fix" {
+  set_time_limit(120s)
+  var kinds = Map<Text, Int>()
+  for seed in 0..1200 {
+    if Toy.with_endings(u64(seed)).adjustments.is_empty() { continue }
+    kinds.increment(try_with_endings(u64(seed)))
+  }
+
+  for kind in ["clean", "no fix", "one change", "more changes"] {
+    expect (kinds.get(kind) else 0) >= 50
+  }
+}
+
 test "a fix is clean and allowed when a perk turns an amount around" (seed: u64, which: u8) {
-  var toy = Toy.adjustable(seed, scale: 8)
+  var toy = each(Toy.adjustable(seed, scale: 8), Toy.with_endings(seed, scale: 8))
   leeways = toy.leeways(seed)
   if leeways.is_empty() { return }
   toy.turn_around(leeways[Int(which) % leeways.size])

@@ -265,10 +265,11 @@ test "an action can't begin with 'adjust', even if that's a tag" {
 }
 
 test "a drawn game's 'adjust' lines are read as the model means them" (seed: u64) {
-  model = Toy.adjustable(seed, each(1, 1_000_000))
+  scale = each(1, 1_000_000)
+  model = each(Toy.adjustable(seed, scale), Toy.with_endings(seed, scale))
   game = read(model.written(seed))
-  expect game.allowances.map(it => "{it.line} {it.place.side} {it.place.at} {it.limit}")
-    == model.leeways(seed).map(it => "{it.line} {it.side} {it.at} {it.limit}")
+  expect game.allowances.map(it => "{it.line} {it.place.side} {it.place.at} {it.limit} {it.unit}")
+    == model.leeways(seed).map(it => "{it.line} {it.side} {it.at} {it.limit} {it.unit}")
 
   // They change nothing else.
   without = read(model.written(seed).replace("adjust", "#"))

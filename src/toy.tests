@@ -36,6 +36,7 @@ pub data Effect {
   side: Side,
   bonus: Bonus,
   item: Size?,
+  multiples_of: Int? = none,  // the ending of an `adjust` line
 }
 
 pub data Toy {
@@ -48,7 +49,7 @@ pub data Toy {
 }
 
 // An amount that a fix may change.
-pub data Leeway { recipe: Size, side: Side, at: Size, line: Int, limit: Int }
+pub data Leeway { recipe: Size, side: Side, at: Size, line: Int, limit: Int, unit: Int }
 
 // What a game means
 
@@ -148,8 +149,10 @@ pub fn Toy.leeways(self, seed: u64) -> List<Leeway> {
           :percent(ten_thousandths) => stack.count * ten_thousandths.abs() / 1_000_000
         }
 
-        limit = if side is :costs { stack.count + steps } else { max(0, stack.count - steps) }
-        ranked.push((last, Leeway { recipe: index, side, at, line, limit }))
+        unit = rules[last].multiples_of else 1
+        var limit = if side is :costs { stack.count + steps } else { max(0, stack.count - steps) }
+        while limit != stack.count and limit % unit != 0 { limit += (stack.count - limit).sign() }
+        ranked.push((last, Leeway { recipe: index, side, at, line, limit, unit }))
       }
     }
   }
@@ -163,6 +166,18 @@ pub fn Toy.number(self, leeway: Leeway) -> edit Int {
   } else {
     @recipes[leeway.recipe].yields[leeway.at].count
   }
+}
+
+// Returns each number that the amount may have, from its written one to its limit.
+pub fn Toy.choices(self, leeway: Leeway) -> List<Int> {
+  var number = copy @number(leeway)
+  var choices: List<Int> = [number]
+  while number != leeway.limit {
+    number += (leeway.limit - number).sign()
+    if number % leeway.unit == 0 { choices.push(number) }
+  }
+
+  choices
 }
 
 // Returns true if perks take more than 100% of the amount, and also add whole items to it.
@@ -232,6 +247,18 @@ pub fn Toy.adjustable(seed: u64, scale: Int = 1) -> Toy {
     }
 
     toy.adjustments.push(Effect { ..effect, bonus })
+  }
+
+  toy
+}
+
+// Draws such a game, in which most `adjust` lines have an ending.
+pub fn Toy.with_endings(seed: u64, scale: Int = 1) -> Toy {
+  var toy = Toy.adjustable(seed, scale), rng = random.stream(seed, 3)
+  for edit effect in toy.adjustments {
+    if rng.chance(0.8) {
+      effect.multiples_of = pick(edit rng, [1, 2, 3, 4, 5, 5, 7, 10, 25])
+    }
   }
 
   toy
@@ -331,7 +358,8 @@ fn Bonus.written(self) -> Text {
 
 fn Effect.written(self) -> Text {
   item = @item.map(id => " {items[id]}") else ""
-  "{@target}{bracketed(@tags)} {@side.name} {@bonus.written()}{item}"
+  ending = @multiples_of.map(unit => "; multiples of {unit}") else ""
+  "{@target}{bracketed(@tags)} {@side.name} {@bonus.written()}{item}{ending}"
 }
 
 // Returns the game's lines in an order that the seed picks, with comments and blank lines.
