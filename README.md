@@ -78,10 +78,20 @@ Say which amounts you'd give up, by lines of `adjust` and one effect, which is w
 - Each amount that a line matches may move from its written number, in whole steps, as far as that limit. A percentage is of the written number, and is never overstepped: 130 with -12.5% may fall to 114. Nothing falls below 0.
 - Yields may only fall, and costs only rise. A line that goes the other way, or matches nothing, is a mistake, even in a plain run. A limit of zero, with either sign, pins an amount.
 - An amount that several lines match belongs to the last of them alone.
-- With no `adjust` line, every yield of a `sell` action may fall to 0.
+- With no `adjust` line, every yield of a `sell` action may fall to 0. That includes an action with `[sell]` in its brackets.
 - Tools and perks never change. Perks and rounding apply to the new numbers.
 
-A fix leaves no loop under any legal choice of perks. The amounts are ranked by their `adjust` line, then by their action's line, and then from left to right. The last changes as little as any fix allows, then the one before it, and so on. So **what you list first is given up first.**
+**To keep prices round,** end an `adjust` line with the kind of number that you want:
+
+    adjust sell yields -25% gold; multiples of 5
+
+- If a fix changes one of that line's amounts, the new number is a multiple of 5. Zero counts as one. This is the number in the file, before perks and rounding.
+- An amount that the fix doesn't change keeps its written number, round or not.
+- The limit still holds, so an amount is at its limit at the last multiple that it can reach. Under that line, 130 may fall to 100, and 13 can't change.
+- The ending is for that line's amounts alone. If a later line takes an amount, that line's ending decides. No ending means `multiples of 1`.
+- The number is whole, at least 1, and of any size. Anything else after the `;` is a mistake, and so is a second ending, or one on another kind of line. A plain run checks the ending, and otherwise ignores it.
+
+A fix leaves no loop under any legal choice of perks. The amounts are ranked by their `adjust` line, then by their action's line, and then from left to right. The last changes as little as any fix allows, then the one before it, and so on. So **what you list first is given up first.** When a later amount moves to a round number, an earlier one may need less change.
 
 Perks past -100% can make a larger change help the player. Only in such a game, the fix may be any that's within the limits, and you may get the exploit at the limits even though a smaller change would do.
 
@@ -120,9 +130,11 @@ Neither option writes a file, so send the output to a new one. Giving both is re
 - values that are all above zero, and under which no action makes a profit, for every legal choice of perks
 - a fix whose file, when it's read afresh, has such values
 - a fix whose file describes the same game, apart from amounts that may be adjusted, each between its written number and its limit
+- a fix in whose file every changed number is a multiple of what that amount's `adjust` line was read to ask for
 
 **Proved.**
-- The limit that an effect sets on a number is the furthest whole step that doesn't overstep it or go below 0. Finding which `adjust` line an amount belongs to is only tested.
+- The limit that an effect sets on a number is the furthest whole step that doesn't overstep it or go below 0. Finding which `adjust` line an amount belongs to, and reading that line's ending, are only tested.
+- The step that moves such a limit back to a round number gives the furthest multiple within it, or the written number if there's none.
 - If there are such values, then no sequence of actions, under any one legal choice of perks, gains something without losing something else.
 - An exploit's steps can't be played in their order with less of any item than it starts with.
 - An amount is rounded down, up or to the nearest as its rule says, and stops at zero.
@@ -136,7 +148,7 @@ Neither option writes a file, so send the output to a new one. Giving both is re
 - *That the file means what's described above.* Drawn games use every part of the notation, in shuffled lines. Each amount that's read is compared with a plain model's (src/toy.tests), under every set of perks.
 - *That a mistake is refused, at the right line.* Bad lines are put into drawn games, and one-key slips are tried at every position of a sample. Names made of the notation's own words and marks have to be refused, or to work like any other. A slip in a declaration may be reported at a line that uses the name. One that leaves a valid game, such as a wrong digit, can't be noticed.
 - *That the printed text is true.* For 3,000 drawn games, src/audit.tests reads the report, and replays the exploit or tries every case's fractions in the model. test/open_world.py does so for games of 400 items and 1,200 actions.
-- *That a fix is the one that ranks first, and that only its numbers differ in the file.* For 1,000 drawn games, src/fix.tests compares the file with the model's, byte for byte, and sees that one step less of any change leaves a loop. Where there are few choices, it tries them all in order. test/fixes.py audits the reports for games of 300 items.
+- *That a fix is the one that ranks first, and that only its numbers differ in the file.* For 1,000 drawn games, and about as many with `multiples of`, src/fix.tests compares the file with the model's, byte for byte, and sees that one step less of any change leaves a loop. Where there are few choices, it tries them all in order. test/fixes.py audits the reports for games of 300 items.
 - *That the search reaches an answer,* in those same games, and that an exploit is short, in a few examples.
 
 ## Speed
@@ -150,6 +162,6 @@ These kinds of game are slower, and a large one may not finish in practice:
 - Perks with a catch on the same action are slow if nearly every set of them is a different bargain, and none is plainly better than another. With bonuses such as `+3.17%` and penalties of exactly twice that, 24 perks take 1 to 2 s, and 40 gave no answer in 100 s.
 - Recipes with no tiers, where anything is made from anything, make the fractions huge. 600 such recipes take 20 s.
 
-A fix of over a hundred changes, in a game of 300 items and a few perks, takes 1 to 2 s. Three hundred changes among 3,000 items take 20 s. A fix is slower in these games:
+A fix of over a hundred changes, in a game of 300 items and a few perks, takes 1 to 2 s, with or without `multiples of`. Three hundred changes among 3,000 items take 20 s. A fix is slower in these games:
 - It leaves loops that just break even, so the mended game can have many more cases than you're used to, and the fix goes through them at least twice. With 40 perks and 110 lowered sales there are 276 cases. A plain run of the mended game then takes 6 s, and the fix 16 s. If its purchases, recipes and salvage may be adjusted too, the fix takes a minute and a half.
 - Each change costs more where a loop has many steps. A chain of 300 recipes takes 20 s, and 240 recipes with no tiers take 15 s.
