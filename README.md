@@ -123,32 +123,36 @@ Neither option writes a file, so send the output to a new one. Giving both is re
 
 ## What's proved, and what's tested
 
-**Checked on every run.** The search itself isn't proved. Its answer has to pass a check before it's printed, or the program stops with a panic. These checks are proved to accept only:
-- an exploit that uses the game's own actions, never takes a count below zero, and ends with no item reduced and at least one increased
-- an exploit whose perks don't exclude each other
-- an exploit with no needless perk: without any one of its perks, the rest make no loop at all
-- values that are all above zero, and under which no action makes a profit, for every legal choice of perks
-- a fix whose file, when it's read afresh, has such values
-- a fix whose file describes the same game, apart from amounts that may be adjusted, each between its written number and its limit
-- a fix in whose file every changed number is a multiple of what that amount's `adjust` line was read to ask for
+**Checked on every run.** The search itself isn't proved. Its answer has to pass a check before it's printed, or the program stops with a panic. The checks are proved to let an answer through only if:
+- An exploit uses the game's own actions, never takes a count below zero, and ends with no item reduced and at least one increased.
+- An exploit's perks don't exclude each other.
+- An exploit has no needless perk: without any one of its perks, the rest make no loop at all.
+- A clean verdict's values are all above zero, and no action makes a profit under them, for every legal choice of perks.
+- A fixed file, read afresh, gets such a clean verdict.
+- A fixed file describes the same game, apart from the amounts that may be adjusted. Each of those is between its written number and its limit.
+- Every amount that a fix changes is a multiple of what its `adjust` line asks for.
 
 **Proved.**
-- The limit that an effect sets on a number is the furthest whole step that doesn't overstep it or go below 0. Finding which `adjust` line an amount belongs to, and reading that line's ending, are only tested.
-- The step that moves such a limit back to a round number gives the furthest multiple within it, or the written number if there's none.
-- If there are such values, then no sequence of actions, under any one legal choice of perks, gains something without losing something else.
+- If a game is called clean, then no sequence of actions gains something without losing something else, so long as the player keeps to one legal choice of perks.
 - An exploit's steps can't be played in their order with less of any item than it starts with.
 - An amount is rounded down, up or to the nearest as its rule says, and stops at zero.
-- A game that's accepted has as many actions and perks as its file has lines for them. Finding those lines among the comments and the other kinds is only tested, and so is reading all that a line says.
+- A limit such as `-12.5%` comes to the furthest whole number that doesn't overstep it or go below 0.
+- With `multiples of`, it comes to the furthest multiple within that, or to the written number if there's none.
+- A game that's accepted has as many actions and perks as its file has lines for them.
 - Reordering the perks' effects for the search changes no amount.
 - Reducing a value to the fraction that's printed doesn't change it.
 
-**Where the proofs stop.** The checks hold an answer to the game as it was read, and end before the answer is turned into text, apart from a fixed file, whose bytes are what's checked. Nothing proves that the search ends, or that its answer passes.
+**Where the proofs stop.**
+- All of the above is about the game as it was read. Reading it is only tested. That includes telling what kind each line is, which `adjust` line an amount belongs to, and what limit and ending that line gives it.
+- Turning an answer into a report is only tested. A fixed file is checked as it's printed, but only for the game that it describes, and not for its comments, spacing or `adjust` lines.
+- "No fix is within the limits" isn't proved or checked. Only the exploit that's shown with it is.
+- Nothing proves that the search ends, or that its answer passes.
 
 **Only tested.**
 - *That the file means what's described above.* Drawn games use every part of the notation, in shuffled lines. Each amount that's read is compared with a plain model's (src/toy.tests), under every set of perks.
 - *That a mistake is refused, at the right line.* Bad lines are put into drawn games, and one-key slips are tried at every position of a sample. Names made of the notation's own words and marks have to be refused, or to work like any other. A slip in a declaration may be reported at a line that uses the name. One that leaves a valid game, such as a wrong digit, can't be noticed.
 - *That the printed text is true.* For 3,000 drawn games, src/audit.tests reads the report, and replays the exploit or tries every case's fractions in the model. test/open_world.py does so for games of 400 items and 1,200 actions.
-- *That a fix is the one that ranks first, and that only its numbers differ in the file.* For 1,000 drawn games, and about as many with `multiples of`, src/fix.tests compares the file with the model's, byte for byte, and sees that one step less of any change leaves a loop. Where there are few choices, it tries them all in order. test/fixes.py audits the reports for games of 300 items.
+- *That a fix is found if there is one, that it ranks first, and that only its numbers differ in the file.* The first two needn't hold with perks past -100%. For 1,000 drawn games, and about as many with `multiples of`, src/fix.tests compares the file with the model's, byte for byte, and sees that one step less of any change leaves a loop. Where there are few choices, it tries them all in order. test/fixes.py audits the reports for games of 300 items.
 - *That the search reaches an answer,* in those same games, and that an exploit is short, in a few examples.
 
 ## Speed
