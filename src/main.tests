@@ -128,6 +128,28 @@ test "bad input gets no verdict" with scenarios {
   })
 }
 
+test "an action that's named by one of the notation's words is refused" with scenarios {
+  with_tool(() => {
+    expect run_command("", input: "items a\ntags items\nitems: 1 a -> 2 a\n") == CommandResult {
+      exit_code: 2,
+      stderr: "goldloop: line 3: an action can't begin with 'items'\n",
+    }
+
+    input = """
+      items a
+      tags exclusive
+      craft b [exclusive]: 2 a -> 1 a
+      exclusive[craft]: 1 a -> 2 a
+
+      """
+
+    expect run_command("", input) == CommandResult {
+      exit_code: 2,
+      stderr: "goldloop: line 4: an action can't begin with 'exclusive'\n",
+    }
+  })
+}
+
 test "the sample in --help can be run" with scenarios {
   with_tool(() => {
     lines = run_command("--help").stdout.lines()
