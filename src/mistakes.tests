@@ -105,6 +105,26 @@ test "an action that begins with a tag like '#quest' isn't skipped as a comment"
     == 2
 }
 
+// The words that NOTES.md keeps for the notation's other lines.
+const keywords: List<Text> = ["items", "tags", "round", "perk", "exclusive", "adjust"]
+
+test "a tag can begin an action unless it's a keyword, and can always go in brackets" {
+  tag = each(keywords + ["action", "needs", "nothing", "costs", "Items", "perks"])
+  declared = "items a\ntags {tag}\ncraft b [{tag}]: 2 a -> 1 a\n"
+  expect refused_at(declared) is none
+
+  blamed: Int? = if keywords.has(tag) { 4 } else { none }
+  for indent in ["", " \t"] {
+    for name in ["", " ", "\t", " b", " yields up"] {
+      for tags in ["", "[craft]", " [{tag}]"] {
+        for body in [": 1 a -> 2 a", ":nothing->1 a; needs 1 a"] {
+          expect refused_at("{declared}{indent}{tag}{name}{tags}{body}") == blamed
+        }
+      }
+    }
+  }
+}
+
 // Each declares NAME, and uses it in the places where its kind of name can go.
 const uses_of_a_name: List<Text> = [
   "tags NAME\nNAME gift: nothing -> 1 gold",
