@@ -99,7 +99,9 @@ fn lines_of(input: [u8]) -> List<Line> {
 
 type Kind = items | tags | round | action | perk | exclusive | adjust
 
-fn Line.kind(self) -> Kind { Kind.from_name(@text.cut(' ').0) else :action }
+fn Kind.begun_by(word: Str) -> Kind { Kind.from_name(word) else :action }
+
+fn Line.kind(self) -> Kind { Kind.begun_by(@text.cut(' ').0) }
 
 fn Line.after_keyword(self) -> Str { @text.cut(' ').1 else "" }
 
@@ -193,7 +195,7 @@ fn Reader.read_action(edit self, line: Line) {
   (costs, some(yields)) = trade.cut_text("->") else fail line.mistake(shape)
   (name, tags) = @heading(line, heading)
   verb = name.cut(' ').0
-  if verb == "adjust" { fail line.mistake("an action can't begin with 'adjust'") }
+  if Kind.begun_by(verb) is not :action { fail line.mistake("an action can't begin with '{verb}'") }
   if not @tags.has(verb) {
     fail line.mistake("an action has to begin with craft, buy, sell, salvage or a declared tag")
   }
