@@ -387,6 +387,64 @@ test "--print-fixed prints nothing if there's no fix" with scenarios {
   })
 }
 
+// A gem that sells for 0 sells for 12 to a player with both perks.
+fn gem_shop_with(percent: Str) -> Text {
+  """
+    items gold, gem
+    buy gem: 10 gold -> 1 gem
+    sell gem: 1 gem -> 15 gold
+    perk A: sell yields {percent}; sell yields +6
+    perk B: sell yields {percent}; sell yields +6
+
+    """
+}
+
+const gem_exploit = """
+  Exploit found.
+
+  Perks: A, B
+  Start with: 10 gold
+
+  1. buy gem, once
+     each time: 10 gold -> 1 gem
+     you have:  1 gem
+  2. sell gem, once
+     each time: 1 gem -> 12 gold
+     you have:  12 gold
+
+  Each round gains 2 gold, and uses nothing up.
+
+  """
+
+test "with perks past -100%, a fix isn't said to be impossible" with scenarios {
+  input = gem_shop_with("-60%")
+  with_tool(() => {
+    expect run_command("--fix", input) == CommandResult {
+      exit_code: 1,
+      stdout: "No fix was found, but a smaller change might do. With every amount at its limit:\n\n"
+        + gem_exploit,
+    }
+
+    expect run_command("--print-fixed", input) == CommandResult {
+      exit_code: 1,
+      stderr: "goldloop: no fix was found, but a smaller change might do\n",
+    }
+  })
+}
+
+test "with perks at exactly -100%, no fix is within the limits" with scenarios {
+  input = gem_shop_with("-50%")
+  with_tool(() => {
+    expect run_command("--fix", input) == CommandResult {
+      exit_code: 1,
+      stdout: "No fix is within the limits. With every amount at its limit:\n\n{gem_exploit}",
+    }
+
+    expect run_command("--print-fixed", input)
+      == CommandResult { exit_code: 1, stderr: "goldloop: no fix is within the limits\n" }
+  })
+}
+
 test "a wrong 'adjust' line is refused, with or without an option" with scenarios {
   input = """
     items gold, gem
