@@ -1,4 +1,7 @@
-import ./toy { Leeway, Toy }
+import random
+import ./audit
+import ./report
+import ./toy { Leeway, Toy, perks }
 
 // Returns the mended file, or none if there's no fix.
 fn fixed(file: Str) -> Text? {
@@ -145,6 +148,13 @@ fn first_fix(toy: Toy, seed: u64, leeways: [Leeway], most: [Int]) -> List<Int>? 
   steps
 }
 
+// Returns how many changes there are to try, or 1000 if there are more.
+fn choice_count(most: [Int]) -> Int {
+  var choices = 1
+  for count in most { choices = min(choices * (count + 1), 1000) }
+  choices
+}
+
 // Holds a drawn game's fix to the model, and returns what kind it was.
 fn try_toy(toy: Toy, seed: u64) -> Text {
   (file, leeways) = (toy.written(seed), toy.leeways(seed))
@@ -168,9 +178,7 @@ fn try_toy(toy: Toy, seed: u64) -> Text {
   if mended.verdict is :exploit(_) { expect steps == most }
   if leeways.any(leeway => toy.may_backfire(leeway)) { return "may backfire" }
 
-  var choices = 1
-  for count in most { choices = min(choices * (count + 1), 1000) }
-  if choices <= 40 {
+  if choice_count(most) <= 40 {
     expect (first_fix(toy, seed, leeways, most) else most) == steps
   }
 
@@ -228,4 +236,57 @@ test "a fix is clean and allowed when a perk turns an amount around" (seed: u64,
   if leeways.is_empty() { return }
   toy.turn_around(leeways[Int(which) % leeways.size])
   _ = try_toy(toy, seed)
+}
+
+// Draws a game with few fixes to try, in which one or two perks take about all of an amount.
+fn near_backfire(seed: u64) -> Toy {
+  var toy = Toy.adjustable(seed), rng = random.stream(seed, 4)
+  for leeway in rng.sample(toy.leeways(seed), min(2, toy.leeways(seed).size)) {
+    shares: List<List<Int>> = [[100], [101], [200], [50, 50], [60, 60], [90, 90]]
+    for at, percent in shares[rng.below(shares.size)] {
+      toy.swap_for_items(leeway, perks[at], percent)
+    }
+  }
+
+  toy
+}
+
+// Holds the first line of a report with no fix to the model, and returns what kind it was.
+fn try_refusal(seed: u64) -> Text {
+  toy = near_backfire(seed)
+  (file, leeways) = (toy.written(seed), toy.leeways(seed))
+  game = notation.read(file)
+  (heading, rest) = report.write_fix(game, mend(file, game)).cut_text("\n\n")
+  opening = heading.strip_suffix(" With every amount at its limit:") else return "fixed"
+  exploit = rest else panic("the exploit is missing")
+
+  most = leeways.map(leeway => toy.choices(leeway).size - 1)
+  build = audit.replay(with_changes(toy, leeways, most), exploit)
+  is_in_doubt = leeways.any(leeway => {
+    exploit.contains(". {toy.recipes[leeway.recipe].name}, ")
+      and leeway.limit != toy.number(leeway)
+      and toy.percentage(leeway, build) < -1_000_000
+  })
+
+  if choice_count(most) <= 100 and first_fix(toy, seed, leeways, most) is not none {
+    expect opening != "No fix is within the limits."
+  }
+
+  expect opening
+    == if is_in_doubt {
+      "No fix was found, but a smaller change might do."
+    } else {
+      "No fix is within the limits."
+    }
+
+  if is_in_doubt { "in doubt" } else { "certain" }
+}
+
+test "a fix is only said to be impossible if it is" (seed: u64) { _ = try_refusal(seed) }
+
+test "the model's games reach both ways of having no fix" {
+  set_time_limit(120s)
+  var kinds = Map<Text, Int>()
+  for seed in 0..600 { kinds.increment(try_refusal(u64(seed))) }
+  expect kinds.size == 3 and kinds.all((_, count) => count >= 30)
 }

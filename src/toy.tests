@@ -180,6 +180,14 @@ pub fn Toy.choices(self, leeway: Leeway) -> List<Int> {
   choices
 }
 
+// Returns what the build's percentages of the amount add up to, in ten-thousandths of a percent.
+pub fn Toy.percentage(self, leeway: Leeway, build: [Text]) -> Int {
+  recipe = @recipes[leeway.recipe]
+  item = recipe.stacks(leeway.side)[leeway.at].item
+  @effects.filter(effect => build.has(effect.perk) and effect.changes(recipe, leeway.side, item))
+    .sum(effect => if effect.bonus is :percent(share) { share } else { 0 })
+}
+
 // Returns true if perks take more than 100% of the amount, and also add whole items to it.
 pub fn Toy.may_backfire(self, leeway: Leeway) -> Bool {
   recipe = @recipes[leeway.recipe]
@@ -265,12 +273,15 @@ pub fn Toy.with_endings(seed: u64, scale: Int = 1) -> Toy {
 }
 
 // Has a perk leave the amount as it's written, but move it the other way when it's adjusted.
-pub fn Toy.turn_around(edit self, leeway: Leeway) {
+pub fn Toy.turn_around(edit self, leeway: Leeway) { @swap_for_items(leeway, perks[0], 200) }
+
+// Has a perk take this percentage of the amount, and add what that comes to as it's written.
+pub fn Toy.swap_for_items(edit self, leeway: Leeway, perk: Str, percent: Int) {
   recipe = @recipes[leeway.recipe]
   stack = recipe.stacks(leeway.side)[leeway.at]
-  for bonus in [Bonus.percent(-2_000_000), Bonus.flat(2 * stack.count)] {
+  for bonus in [Bonus.percent(-10_000 * percent), Bonus.flat(stack.count * percent / 100)] {
     @effects.push(Effect {
-      perk: perks[0],
+      perk,
       target: recipe.name,
       tags: [],
       side: leeway.side,
