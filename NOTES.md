@@ -15,6 +15,7 @@ None.
 7. A fix really closes every loop: the file that `--print-fixed` gives me is clean, for every legal choice of perks.
 8. A fix changes only the amounts that I allowed, and never past their limits.
 9. Every number that a fix changes is a multiple of what its `adjust` line asks for.
+10. When I'm told that no fix is within the limits, there really is none.
 
 ## Other rules
 

@@ -93,15 +93,18 @@ Say which amounts you'd give up, by lines of `adjust` and one effect, which is w
 
 A fix leaves no loop under any legal choice of perks. The amounts are ranked by their `adjust` line, then by their action's line, and then from left to right. The last changes as little as any fix allows, then the one before it, and so on. So **what you list first is given up first.** When a later amount moves to a round number, an earlier one may need less change.
 
-Perks past -100% can make a larger change help the player. Only in such a game, the fix may be any that's within the limits, and you may get the exploit at the limits even though a smaller change would do.
+Perks past -100% can make a larger change help the player. Only in such a game, the fix may be any that's within the limits, and you may get the exploit at the limits even though a smaller change would do. The report then says so.
 
-**`goldloop --fix [FILE]`** prints one of three reports. Each ends with just what a plain run prints for that game.
+**`goldloop --fix [FILE]`** prints one of four reports. Each ends with just what a plain run prints for that game.
 
 | It begins | Then come | Exit code |
 |-|-|-|
 | `No change is needed.` | the game's verdict | 0 |
 | `Fix found.` | the changes in the file's order, and the mended game's verdict | 0 |
 | `No fix is within the limits. With every amount at its limit:` | that game's exploit | 1 |
+| `No fix was found, but a smaller change might do. With every amount at its limit:` | that game's exploit | 1 |
+
+To choose between the last two, it looks at each amount in the exploit's steps that was changed to reach its limit. If the exploit's perks add up to below -100% on any of them, a smaller change might do. Otherwise, and at exactly -100%, those steps are a loop under every fix, so there really is none.
 
 For the game with a loop above, which has no `adjust` line:
 
@@ -117,7 +120,7 @@ For the game with a loop above, which has no `adjust` line:
       ring   12
       anvil   1
 
-**`goldloop --print-fixed [FILE]`** prints your file with the same fix made, and exits with 0. Only the changed numbers differ. Comments, spacing, line endings and `adjust` lines stay, and an amount that falls to 0 stays listed. A clean game comes out as it went in. If there's no fix, it prints nothing, says `no fix` on standard error, and exits with 1.
+**`goldloop --print-fixed [FILE]`** prints your file with the same fix made, and exits with 0. Only the changed numbers differ. Comments, spacing, line endings and `adjust` lines stay, and an amount that falls to 0 stays listed. A clean game comes out as it went in. If it finds no fix, it prints nothing and exits with 1. By the same rule, standard error then says `no fix is within the limits` or `no fix was found, but a smaller change might do`.
 
 Neither option writes a file, so send the output to a new one. Giving both is refused with exit code 2. Standard input, mistakes and lost output work as in a plain run.
 
@@ -138,6 +141,7 @@ Neither option writes a file, so send the output to a new one. Giving both is re
 - An amount is rounded down, up or to the nearest as its rule says, and stops at zero.
 - A limit such as `-12.5%` comes to the furthest whole number that doesn't overstep it or go below 0.
 - With `multiples of`, it comes to the furthest multiple within that, or to the written number if there's none.
+- Unless a player's perks add up to below -100% on an amount, a larger number in the file never comes to fewer items.
 - A game that's accepted has as many actions and perks as its file has lines for them.
 - Reordering the perks' effects for the search changes no amount.
 - Reducing a value to the fraction that's printed doesn't change it.
@@ -145,7 +149,7 @@ Neither option writes a file, so send the output to a new one. Giving both is re
 **Where the proofs stop.**
 - All of the above is about the game as it was read. Reading it is only tested. That includes telling what kind each line is, which `adjust` line an amount belongs to, and what limit and ending that line gives it.
 - Turning an answer into a report is only tested. A fixed file is checked as it's printed, but only for the game that it describes, and not for its comments, spacing or `adjust` lines.
-- "No fix is within the limits" isn't proved or checked. Only the exploit that's shown with it is.
+- "No fix is within the limits" rests on the exploit that's shown with it, which is checked, and on the rule about -100% above. Finding the amounts to apply that rule to is only tested.
 - Nothing proves that the search ends, or that its answer passes.
 
 **Only tested.**
@@ -153,6 +157,7 @@ Neither option writes a file, so send the output to a new one. Giving both is re
 - *That a mistake is refused, at the right line.* Bad lines are put into drawn games, and one-key slips are tried at every position of a sample. Names made of the notation's own words and marks have to be refused, or to work like any other. A slip in a declaration may be reported at a line that uses the name. One that leaves a valid game, such as a wrong digit, can't be noticed.
 - *That the printed text is true.* For 3,000 drawn games, src/audit.tests reads the report, and replays the exploit or tries every case's fractions in the model. test/open_world.py does so for games of 400 items and 1,200 actions.
 - *That a fix is found if there is one, that it ranks first, and that only its numbers differ in the file.* The first two needn't hold with perks past -100%. For 1,000 drawn games, and about as many with `multiples of`, src/fix.tests compares the file with the model's, byte for byte, and sees that one step less of any change leaves a loop. Where there are few choices, it tries them all in order. test/fixes.py audits the reports for games of 300 items.
+- *That a fix is only called impossible if it is.* src/fix.tests draws 600 games with perks near -100%, and holds the report's first line to the model. Where there are few choices, it tries them all.
 - *That the search reaches an answer,* in those same games, and that an exploit is short, in a few examples.
 
 ## Speed

@@ -1,5 +1,6 @@
 // What a fix is, and the check that each one has to pass before it's printed.
 import big { Integer }
+import ./exploit { Exploit }
 import ./game { Amount, Game, Place, Side }
 import ./multiples
 import ./notation
@@ -7,7 +8,7 @@ import ./rebalance { Rebalancer }
 import ./search { Verdict }
 
 // A designer's file with new numbers, the game that it describes, and that game's verdict. That's
-// an exploit if there's no fix, and then every amount is at its limit.
+// an exploit if no fix was found, and then every amount is at its limit.
 pub data Mended { file: List<u8>, game: Game, verdict: Verdict }
 
 // Takes a file, and the game that was read from it.
@@ -30,6 +31,17 @@ pub fn mend(file: [u8], game: Game) -> Mended {
   }
 
   panic("a sweep finds a loop in a game that has one")
+}
+
+// Takes the exploit that's left with every amount at its limit. Its steps are a loop under any
+// smaller changes too, so there's no fix, unless its perks turn one of those changes around.
+pub fn is_ruled_out(original: Game, at_limits: Game, exploit: Exploit) -> Bool {
+  not original.allowances.any(allowance => {
+    amount = original.amount(allowance.place)
+    allowance.limit != amount.base
+      and exploit.steps.any(step => step.action == at_limits.actions[allowance.place.action])
+      and amount.may_backfire(exploit.build)
+  })
 }
 
 // The new file is read and judged afresh, so its verdict is the one that a plain run would give.

@@ -168,6 +168,48 @@ pub fn Bonus.millionths(self, base: Integer) -> Integer {
   }
 }
 
+// What the amount would come to if the file had this number.
+spec fn Amount.exact_at(self, base: Int, build: [Size]) -> Int {
+  max(
+    0,
+    (base * million + exact_bonuses(@changes, base, build) + @rounding.bias).floor_div(million),
+  )
+}
+
+spec fn exact_bonuses(changes: [Change], base: Int, build: [Size]) -> Int {
+  changes.sum(change => if build.has(change.perk) { change.bonus.exact(base) } else { 0 })
+}
+
+// Returns true if the build's percentages of the amount add up to below -100%.
+pub fn Amount.may_backfire(self, build: [Size]) -> Bool {
+  claim result == (exact_bonuses(@changes, 1, build) - exact_bonuses(@changes, 0, build) < -million)
+
+  // Otherwise, a larger number in the file never comes to fewer items.
+  claim every low: Integer {
+    every high: Integer {
+      if not result and low.value() <= high.value() {
+        @exact_at(low.value(), build) <= @exact_at(high.value(), build)
+      }
+    }
+  }
+
+  var share = Integer.from_int(million)
+  for at, change in @changes {
+    invariant share.value()
+      == million + exact_bonuses(@changes[..at], 1, build) - exact_bonuses(@changes[..at], 0, build)
+    invariant every base: Integer {
+      base.value() * million + exact_bonuses(@changes[..at], base.value(), build)
+        == base.value() * share.value() + exact_bonuses(@changes[..at], 0, build)
+    }
+
+    if build.has(change.perk) and change.bonus is :millionths_of_base(more) {
+      share = share.add(more)
+    }
+  }
+
+  share.sign() < 0
+}
+
 pub fn Bonus.sign(self) -> Int {
   match self {
     :items(number) | :millionths_of_base(number) => number.sign()

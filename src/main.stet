@@ -18,7 +18,7 @@ import ./search { Verdict }
 // costs only rise, and a limit of zero pins an amount. The last line that matches an amount
 // decides, and what's listed first is given up first. With no such line, every yield of a `sell`
 // action may fall to 0. Either option exits with 0 if the game is clean or can be fixed, and 1 if
-// there's no fix. Neither writes a file, and they can't be given together.
+// no fix is found. Neither writes a file, and they can't be given together.
 //
 // An `adjust` line may end with `; multiples of N`, where N is a whole number that's at least 1.
 // If a fix changes one of that line's amounts, the new number is a multiple of N, which may be 0.
@@ -77,7 +77,10 @@ fn main() -> u8 {
     return finish(report.write_fix(game, mended), mended.verdict)
   }
 
-  if mended.verdict is :exploit(_) { return complain(:exploit, "no fix is within the limits") }
+  if mended.verdict is :exploit(exploit) {
+    return complain(:exploit, "no {report.why_no_fix(game, mended.game, exploit)}")
+  }
+
   finish(mended.file, mended.verdict)
 }
 

@@ -22,8 +22,9 @@ pub fn write_fix(original: Game, mended: Mended) -> Text {
   proved require mended.verdict.is_true_of(mended.game)
 
   verdict = write(mended.game, mended.verdict)
-  if mended.verdict is :exploit(_) {
-    return "No fix is within the limits. With every amount at its limit:\n\n{verdict}"
+  if mended.verdict is :exploit(exploit) {
+    reason = why_no_fix(original, mended.game, exploit)
+    return "No {reason}. With every amount at its limit:\n\n{verdict}"
   }
 
   rows = changes_text(original, mended.game)
@@ -31,6 +32,15 @@ pub fn write_fix(original: Game, mended: Mended) -> Text {
     "No change is needed.\n\n{verdict}"
   } else {
     "Fix found.\n\n{rows}\n{verdict}"
+  }
+}
+
+// Returns the rest of a sentence that begins with "no".
+pub fn why_no_fix(original: Game, at_limits: Game, exploit: Exploit) -> Str {
+  if fix.is_ruled_out(original, at_limits, exploit) {
+    "fix is within the limits"
+  } else {
+    "fix was found, but a smaller change might do"
   }
 }
 

@@ -184,7 +184,8 @@ pub fn Toy.choices(self, leeway: Leeway) -> List<Int> {
 pub fn Toy.percentage(self, leeway: Leeway, build: [Text]) -> Int {
   recipe = @recipes[leeway.recipe]
   item = recipe.stacks(leeway.side)[leeway.at].item
-  @effects.filter(effect => build.has(effect.perk) and effect.changes(recipe, leeway.side, item))
+  @effects
+    .filter(effect => build.has(effect.perk) and effect.changes(recipe, leeway.side, item))
     .sum(effect => if effect.bonus is :percent(share) { share } else { 0 })
 }
 
