@@ -682,3 +682,26 @@ test "a wrong ending is refused, with or without an option" with scenarios {
       == CommandResult { exit_code: 2, stderr }
   })
 }
+
+fn shop(price: Int) -> Text {
+  "items gold\nitems x0\nbuy x0: 1000 gold -> 1 x0\nsell x0: 1 x0 -> {price} gold\n"
+}
+
+// Each group is a choice of one large bonus, or both of two small ones.
+fn forks(groups: Int) -> Text {
+  List
+    .filled_by(groups, at => {
+      "perk A{at}: sell yields +3%\nperk B{at}: sell yields +1%\nperk C{at}: sell yields +1%\n"
+        + "exclusive A{at}, B{at}\nexclusive A{at}, C{at}\n"
+    })
+    .join("")
+}
+
+test "forty perks that each exclude two others are fixed at once" with scenarios {
+  with_tool(() => {
+    expect run_command("--print-fixed", input: shop(900) + forks(40))
+      == CommandResult { stdout: shop(454) + forks(40) }
+    expect run_command("", input: shop(561) + forks(26)).stdout
+      .contains("They hold for every legal choice of perks.")
+  })
+}
