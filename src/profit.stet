@@ -1,16 +1,8 @@
 // Finds out whether any build lets an action make a profit, without trying every build.
 import big { Integer }
+import ./cases { Case }
 import ./game { Action, Amount, Change, Game, exact_change }
 import ./tradeoffs
-
-// The builds that have every perk in `taken`, and none in `skipped`.
-pub data Case { taken: List<Size> = [], skipped: List<Size> = [] }
-
-pub spec fn Case.covers(self, game: Game, build: [Size]) -> Bool {
-  game.is_legal(build)
-    and (every perk in @taken { build.has(perk) })
-    and every perk in @skipped { not build.has(perk) }
-}
 
 pub spec fn exact_worth(amounts: [Amount], values: [Integer], build: [Size]) -> Int {
   amounts.sum(amount => {
@@ -25,22 +17,6 @@ pub spec fn exact_profit(action: Action, values: [Integer], build: [Size]) -> In
 pub spec fn are_positive(values: [Integer]) -> Bool {
   every value in values { value.value() > 0 }
 }
-
-// Returns the case that leaves no perk open, and so has just this build.
-pub fn Case.only(game: Game, build: [Size]) -> Case {
-  others = List.filled_by(game.perks.size, perk => Size(perk)).filter(perk => not build.has(perk))
-  Case { taken: build, skipped: others }
-}
-
-pub fn Case.taking(self, game: Game, perk: Size) -> Case {
-  Case { taken: @taken + [perk], skipped: @skipped + game.perks[perk].rivals }
-}
-
-pub fn Case.skipping(self, perk: Size) -> Case {
-  Case { taken: @taken, skipped: @skipped + [perk] }
-}
-
-pub fn Case.is_open(self, perk: Size) -> Bool { not @taken.has(perk) and not @skipped.has(perk) }
 
 // Returns a build in the case under which the action makes a profit, or none if there's no such
 // build.

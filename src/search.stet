@@ -6,10 +6,11 @@
 // dispute.
 import big { Integer }
 import random
+import ./cases { Case }
 import ./exploit { Exploit, Step, makes_loop, needs_each_perk }
 import ./game { Action, Game }
 import ./plan
-import ./profit { Case, perks_pushing, profitable_build }
+import ./profit { perks_pushing, profitable_build }
 import ./simplex { Solver }
 import ./sparse { Entry, Vector }
 import ./valuation { Valuation }

@@ -4,8 +4,9 @@
 // one decides the perks in turn, and keeps what each choice so far adds to the action's amounts.
 // Many choices add the same, or are beaten on every amount by another, so few have to be kept.
 import big { Integer }
+import ./cases { Case }
 import ./game { Action, Amount, Change, Game, exact_change, total_change }
-import ./profit { Case, Direction, are_positive, change_bound, exact_profit, exact_worth }
+import ./profit { Direction, are_positive, change_bound, exact_profit, exact_worth }
 
 // If more choices than this are unbeaten, the caller has to split the case. That limits memory.
 const max_choices = 4096

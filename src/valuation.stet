@@ -1,8 +1,9 @@
 // The values that come with a clean verdict, and the check that they have to pass.
 import big { Integer }
+import ./cases { Case }
 import ./exploit { Step, has_no_loop, is_loop }
 import ./game { Game }
-import ./profit { Case, are_positive, exact_profit, profitable_build }
+import ./profit { are_positive, exact_profit, profitable_build }
 import ./promises { values_rule_out_loop }
 
 // What each item is worth. That may have to depend on the player's perks.
