@@ -4,6 +4,8 @@ import ./game { Game }
 // The builds that have every perk in `taken`, and none in `skipped`.
 pub data Case { taken: List<Size> = [], skipped: List<Size> = [] }
 
+pub Case is Ordered
+
 pub spec fn Case.covers(self, game: Game, build: [Size]) -> Bool {
   game.is_legal(build)
     and (every perk in @taken { build.has(perk) })
@@ -29,3 +31,16 @@ pub fn Case.skipping(self, perk: Size) -> Case {
 }
 
 pub fn Case.is_open(self, perk: Size) -> Bool { not @taken.has(perk) and not @skipped.has(perk) }
+
+// Returns the part of the case that has the perk, or the part that hasn't, or none if that's
+// plainly empty.
+pub fn Case.deciding(self, game: Game, perk: Size, is_taken: Bool) -> Case? {
+  claim every build: List<Size> {
+    if @covers(game, build) and build.has(perk) == is_taken {
+      result is some(part) and part.covers(game, build)
+    }
+  }
+
+  if is_taken and @skipped.has(perk) { return none }
+  if is_taken { @taking(game, perk) } else { @skipping(perk) }
+}

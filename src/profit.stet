@@ -18,14 +18,19 @@ pub spec fn are_positive(values: [Integer]) -> Bool {
   every value in values { value.value() > 0 }
 }
 
+// No build in the case lets the action make a profit.
+pub spec fn never_profits(game: Game, action: Action, values: [Integer], case: Case) -> Bool {
+  every build: List<Size> {
+    if are_positive(values) and case.covers(game, build) {
+      exact_profit(action, values, build) <= 0
+    }
+  }
+}
+
 // Returns a build in the case under which the action makes a profit, or none if there's no such
 // build.
 pub fn profitable_build(game: Game, action: Action, values: [Integer], case: Case) -> List<Size>? {
-  claim if result is none and are_positive(values) {
-    every build: List<Size> {
-      if case.covers(game, build) { exact_profit(action, values, build) <= 0 }
-    }
-  }
+  claim if result is none { never_profits(game, action, values, case) }
 
   most_earned = worth_bound(game, action.yields, values, case, 1)
   least_spent = worth_bound(game, action.costs, values, case, -1)
@@ -38,7 +43,7 @@ pub fn profitable_build(game: Game, action: Action, values: [Integer], case: Cas
     harmful.has(perk) or game.perks[perk].rivals.any(rival => helpful.has(rival))
   }) else return case.taken + helpful
 
-  if not tradeoffs.may_profit(game, action, values, case, helpful) { return none }
+  if not tradeoffs.may_profit(game, action, values, case) { return none }
   profitable_build(game, action, values, case.taking(game, doubtful))
     else profitable_build(game, action, values, case.skipping(doubtful))
 }

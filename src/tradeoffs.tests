@@ -29,22 +29,15 @@ test "a profit is ruled out exactly when no build makes one" (seed: u64) {
     builds.append(builds.map(build => build + [perk]))
   }
 
-  game = smithy(lines + ["exclusive 0, 3, 5", "exclusive 1, 6", "round yields nearest"])
+  game = smithy(
+    lines + ["exclusive 0, 3, 5", "exclusive 1, 6", "exclusive 1, 2", "round yields nearest"]
+  )
   limit = builds.filter(build => game.allows(build)).map(build => break_even(game, build)).min()
     else panic("it's legal to take no perks")
 
-  perks = List.filled_by(7, perk => Size(perk))
-  expect not may_profit(game, game.actions[0], values_with(limit), Case {}, perks)
-  expect may_profit(game, game.actions[0], values_with(limit + 1), Case {}, perks)
+  expect not may_profit(game, game.actions[0], values_with(limit), Case {})
+  expect may_profit(game, game.actions[0], values_with(limit + 1), Case {})
   expect build_for(game, limit + 1) is some(build) and break_even(game, build) == limit
-}
-
-test "a choice is dropped if another yields as much and costs no more" {
-  game = notation.read("items gold, ring\ncraft ring: 1 gold -> 1 ring")
-  terms = terms_of(game.actions[0], [1, 1].map(Integer.from_int))
-  choices = [[5, 9], [0, 0], [5, 7], [4, 8], [9, 9], [5, 7], [1, 0]]
-  expect "{unbeaten(terms, choices.map(totals => totals.map(Integer.from_int)))}"
-    == "[[9, 9], [5, 7], [1, 0]]"
 }
 
 test "sixty perks with a catch don't take 2^60 steps" {
@@ -77,6 +70,6 @@ test "with too many unbeaten choices, the case is split and the answer is still 
       + "perk Last: craft yields +100000; craft costs +100000"
   )
   (action, values) = (game.actions[0], [1, 1].map(Integer.from_int))
-  expect may_profit(game, action, values, Case {}, List.filled_by(15, perk => Size(perk)))
+  expect may_profit(game, action, values, Case {})
   expect profitable_build(game, action, values, Case {}) is none
 }

@@ -1,0 +1,285 @@
+// Finds the choices of perks that are best for an action, without trying every build.
+//
+// The perks are decided in turn, and each choice so far is kept with what it adds to the action's
+// amounts. Many choices add the same, or are beaten on every amount by another that leaves the same
+// perks open, so few have to be kept.
+import big { Integer }
+import ./cases { Case }
+import ./game { Amount, Game, exact_change, total_change }
+import ./profit { Direction, change_bound }
+
+// If more choices than this are unbeaten, the caller has to go another way. That limits memory.
+pub const max_choices = 4096
+
+// One of an action's amounts. The direction is 1 for a yield and -1 for a cost.
+pub data Term { amount: Amount, value: Integer, direction: Direction }
+
+// What some perks add to each term's amount, in millionths.
+pub type Totals = List<Integer>
+
+pub data Choice {
+  build: List<Size>,
+  totals: Totals,
+  rest: Case,  // what it asks of the perks that aren't decided yet
+}
+
+pub data Frontier { choices: List<Choice>, waiting: List<Size> }
+
+// The build does no better for the player than these totals, on any term.
+pub spec fn is_bound(totals: [Integer], terms: [Term], build: [Size]) -> Bool {
+  totals.size >= terms.size and every at, term in terms {
+    term.direction * exact_change(term.amount.changes, build) <= term.direction * totals[at].value()
+  }
+}
+
+pub spec fn among(build: [Size], perks: [Size]) -> [Size] { build.filter(perk => perks.has(perk)) }
+
+pub spec fn outside(build: [Size], perks: [Size]) -> [Size] {
+  build.filter(perk => not perks.has(perk))
+}
+
+// The choice is as good as the build's decided perks, and allows its others.
+pub spec fn Choice.stands_for(
+  self,
+  game: Game,
+  terms: [Term],
+  waiting: [Size],
+  build: [Size],
+) -> Bool {
+  is_bound(@totals, terms, outside(build, waiting)) and @rest.covers(game, build)
+}
+
+pub spec fn has_stand_in(
+  choices: [Choice],
+  game: Game,
+  terms: [Term],
+  waiting: [Size],
+  build: [Size],
+) -> Bool {
+  any choice in choices { choice.stands_for(game, terms, waiting, build) }
+}
+
+pub spec fn Frontier.covers(self, game: Game, terms: [Term], build: [Size]) -> Bool {
+  has_stand_in(@choices, game, terms, @waiting, build)
+}
+
+// Starts with the case's own perks. It's worth deciding those that may help.
+pub fn Frontier.new(game: Game, terms: [Term], case: Case) -> Frontier {
+  claim every build: List<Size> {
+    if case.covers(game, build) { result.covers(game, terms, build) }
+  }
+
+  var perks = Set<Size>()
+  for term in terms {
+    for change in term.amount.changes {
+      if change.millionths.sign() == term.direction and case.is_open(change.perk) {
+        _ = perks.add(change.perk)
+      }
+    }
+  }
+
+  waiting = perks.keys()
+  settled = Case {
+    taken: case.taken.filter(perk => not waiting.has(perk)),
+    skipped: case.skipped + waiting,
+  }
+
+  totals = best_totals(game, terms, settled)
+  choice = Choice { build: case.taken, totals, rest: bearing_on(case, waiting) }
+  prove every build: List<Size> {
+    if case.covers(game, build) { choice.stands_for(game, terms, waiting, build) }
+  } by {
+    prove settled.covers(game, outside(build, waiting))
+  }
+
+  Frontier { choices: [choice], waiting }
+}
+
+// Returns the most that a build in the case could do for each term by itself.
+pub fn best_totals(game: Game, terms: [Term], case: Case) -> Totals {
+  claim every build: List<Size> {
+    if case.covers(game, build) { is_bound(result, terms, build) }
+  }
+
+  terms.map(term => change_bound(game, term.amount.changes, case, term.direction))
+}
+
+// Keeps just what matters to the waiting perks, so that choices with the same future are equal.
+fn bearing_on(case: Case, waiting: [Size]) -> Case {
+  Case { skipped: waiting.filter(perk => case.skipped.has(perk)) }
+}
+
+// Decides one more perk.
+pub fn Frontier.advance(edit self, game: Game, terms: [Term]) {
+  claim every build: List<Size> {
+    if (old self).covers(game, terms, build) { @covers(game, terms, build) }
+  }
+
+  perk = @next_perk(game)
+  waiting = @waiting.filter(other => other != perk)
+  grown = @deciding(game, terms, perk, false, waiting) + @deciding(game, terms, perk, true, waiting)
+  self = Frontier { choices: unbeaten(game, terms, grown, waiting), waiting }
+}
+
+// Returns each choice with the perk, or each without it, apart from those that rule that out.
+fn Frontier.deciding(
+  self,
+  game: Game,
+  terms: [Term],
+  perk: Size,
+  is_taken: Bool,
+  waiting: [Size],
+) -> List<Choice> {
+  proved require @waiting.has(perk) and waiting == @waiting.filter(other => other != perk)
+  claim every build: List<Size> {
+    if @covers(game, terms, build) and build.has(perk) == is_taken {
+      has_stand_in(result, game, terms, waiting, build)
+    }
+  }
+
+  gained: List<Size> = if is_taken { [perk] } else { [] }
+  change = totals_of(terms, gained)
+  var decided = List<Choice>()
+  for at, choice in @choices {
+    invariant every build: List<Size> {
+      if has_stand_in(@choices[..at], game, terms, @waiting, build)
+          and build.has(perk) == is_taken {
+        has_stand_in(decided, game, terms, waiting, build)
+      }
+    }
+
+    rest = choice.rest.deciding(game, perk, is_taken) else continue
+    next = Choice {
+      build: choice.build + gained,
+      totals: added(choice.totals, change),
+      rest: bearing_on(rest, waiting),
+    }
+
+    prove every build: List<Size> {
+      if choice.stands_for(game, terms, @waiting, build) and build.has(perk) == is_taken {
+        next.stands_for(game, terms, waiting, build)
+      }
+    } by {
+      bounds_add(
+        next.totals,
+        choice.totals,
+        change,
+        terms,
+        outside(build, waiting),
+        outside(build, @waiting),
+        gained,
+      )
+    }
+
+    decided.push(next)
+  }
+
+  decided
+}
+
+fn totals_of(terms: [Term], build: [Size]) -> Totals {
+  claim is_bound(result, terms, build)
+
+  terms.map(term => total_change(term.amount.changes, build))
+}
+
+// Choices can't be compared while they exclude different perks. So this finishes a group of rivals
+// before it starts on another, and goes through it so as to leave few perks in that state.
+fn Frontier.next_perk(self, game: Game) -> Size {
+  claim @waiting.has(result)
+
+  barred = Set.of(@choices.flat_map(choice => choice.rest.skipped))
+  @waiting.filter(perk => barred.has(perk)).min_by(perk => {
+    game.perks[perk].rivals.count(rival => not barred.has(rival) and @waiting.has(rival))
+  }) else @waiting[0]
+}
+
+pub spec fn is_sum(sum: [Integer], these: [Integer], those: [Integer]) -> Bool {
+  sum.size == these.size and every at, total in sum {
+    at < those.size and total.value() == these[at].value() + those[at].value()
+  }
+}
+
+pub fn added(these: [Integer], those: [Integer]) -> Totals {
+  claim is_sum(result, these, those)
+
+  List.filled_by(these.size, at => these[at].add(those[at]))
+}
+
+// Sorts the choices with the best first, and drops each that's no better than the last one kept. If
+// the perks are all percentages of whole sides, that finds every choice that's beaten.
+fn unbeaten(
+  game: Game,
+  terms: [Term],
+  take choices: List<Choice>,
+  waiting: [Size],
+) -> List<Choice> {
+  claim every build: List<Size> {
+    if has_stand_in(old choices, game, terms, waiting, build) {
+      has_stand_in(result, game, terms, waiting, build)
+    }
+  }
+
+  choices.sort_with((this, that) => comes_first(terms, this, that))
+  var kept = List<Choice>()
+  for at, choice in choices {
+    invariant every build: List<Size> {
+      if has_stand_in(choices[..at], game, terms, waiting, build) {
+        has_stand_in(kept, game, terms, waiting, build)
+      }
+    }
+
+    if kept.last() is some(last)
+        and last.rest == choice.rest
+        and is_as_good(terms, last.totals, choice.totals) {
+      continue
+    }
+
+    kept.push(choice)
+  }
+
+  kept
+}
+
+fn comes_first(terms: [Term], this: Choice, that: Choice) -> Bool {
+  if this.rest != that.rest { return this.rest < that.rest }
+  for at, term in terms {
+    order = this.totals[at].compare(that.totals[at])
+    if order != 0 { return order == term.direction }
+  }
+
+  false
+}
+
+fn is_as_good(terms: [Term], these: Totals, those: Totals) -> Bool {
+  claim every build: List<Size> {
+    if result and is_bound(those, terms, build) { is_bound(these, terms, build) }
+  }
+
+  for at, term in terms {
+    if those[at].compare(these[at]) == term.direction { return false }
+  }
+
+  true
+}
+
+// Each of the whole's perks is in just one of the two parts.
+pub spec fn is_split(whole: [Size], one: [Size], other: [Size]) -> Bool {
+  every perk: Size {
+    Int(whole.has(perk)) == Int(one.has(perk)) + Int(other.has(perk))
+  }
+}
+
+pub proof fn bounds_add(
+  sum: [Integer],
+  these: [Integer],
+  those: [Integer],
+  terms: [Term],
+  whole: [Size],
+  one: [Size],
+  other: [Size],
+) {
+  require is_sum(sum, these, those), is_split(whole, one, other)
+  require is_bound(these, terms, one), is_bound(those, terms, other)
+  claim is_bound(sum, terms, whole)
+}
