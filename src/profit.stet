@@ -2,7 +2,11 @@
 import big { Integer }
 import ./cases { Case }
 import ./game { Action, Amount, Change, Game, exact_change }
+import ./shortlists { Shortlist }
 import ./tradeoffs
+
+// An action as one build plays it.
+pub data Trade { action: Size, build: List<Size> }
 
 pub spec fn exact_worth(amounts: [Amount], values: [Integer], build: [Size]) -> Int {
   amounts.sum(amount => {
@@ -27,25 +31,70 @@ pub spec fn never_profits(game: Game, action: Action, values: [Integer], case: C
   }
 }
 
-// Returns a build in the case under which the action makes a profit, or none if there's no such
-// build.
-pub fn profitable_build(game: Game, action: Action, values: [Integer], case: Case) -> List<Size>? {
-  claim if result is none { never_profits(game, action, values, case) }
+pub type Prospect = no_profit | profit(build: List<Size>)
+
+// What can be told without comparing builds.
+type Glance = sure(Prospect) | doubtful(perk: Size)
+
+// Returns a build in the case for each action that can make a profit.
+pub fn profitable_trades(game: Game, values: [Integer], case: Case) -> List<Trade> {
+  claim if result.is_empty() {
+    every action in game.actions { never_profits(game, action, values, case) }
+  }
+
+  var trades = List<Trade>(), known = List<Shortlist>()
+  for at, action in game.actions {
+    invariant every shortlist in known { shortlist.is_complete(game, case) }
+    invariant if trades.is_empty() {
+      every earlier in game.actions[..at] { never_profits(game, earlier, values, case) }
+    }
+
+    prospect = match take glance(game, action, values, case) {
+      :sure(sure) => sure
+      :doubtful(_) => shortlists.best_build(game, action, values, case, edit known)
+        else search_alone(game, action, values, case)
+    }
+
+    if prospect is :profit(build) { trades.push(Trade { action: at, build }) }
+  }
+
+  trades
+}
+
+// Splits the case until it's plain whether the action can make a profit. This shares no work with
+// other actions, but it can rule out more builds than a shortlist can, since it knows the values.
+pub fn search_alone(game: Game, action: Action, values: [Integer], case: Case) -> Prospect {
+  claim if result is :no_profit { never_profits(game, action, values, case) }
+
+  perk = match take glance(game, action, values, case) {
+    :sure(prospect) => return prospect
+    :doubtful(doubtful) => doubtful
+  }
+
+  if not tradeoffs.may_profit(game, action, values, case) { return :no_profit }
+  if case.deciding(game, perk, true) is some(part)
+      and search_alone(game, action, values, part) is :profit(build) {
+    return :profit(build)
+  }
+
+  search_alone(game, action, values, case.deciding(game, perk, false) else return :no_profit)
+}
+
+fn glance(game: Game, action: Action, values: [Integer], case: Case) -> Glance {
+  claim if result is :sure(:no_profit) { never_profits(game, action, values, case) }
 
   most_earned = worth_bound(game, action.yields, values, case, 1)
   least_spent = worth_bound(game, action.costs, values, case, -1)
-  if most_earned.compare(least_spent) <= 0 { return none }
+  if most_earned.compare(least_spent) <= 0 { return :sure(:no_profit) }
 
   // Unless a helpful perk has a catch, taking them all reaches those bounds.
   helpful = perks_pushing(action, 1).filter(perk => case.is_open(perk))
   harmful = perks_pushing(action, -1)
   doubtful = helpful.first_where(perk => {
     harmful.has(perk) or game.perks[perk].rivals.any(rival => helpful.has(rival))
-  }) else return case.taken + helpful
+  }) else return :sure(:profit(case.taken + helpful))
 
-  if not tradeoffs.may_profit(game, action, values, case) { return none }
-  profitable_build(game, action, values, case.taking(game, doubtful))
-    else profitable_build(game, action, values, case.skipping(doubtful))
+  :doubtful(doubtful)
 }
 
 // Returns the perks that make some amount of the action better for the player if `sign` is 1, or

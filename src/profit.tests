@@ -2,12 +2,8 @@ import ./notation
 
 fn build_for(perks: Str, ring_value: Int, case: Case = Case {}) -> List<Size>? {
   game = notation.read("items gold, ring\ncraft ring: 100 gold -> 100 ring\n{perks}")
-  profitable_build(
-    game,
-    game.actions[0],
-    [Integer.from_int(100), Integer.from_int(ring_value)],
-    case,
-  )
+  values = [100, ring_value].map(Integer.from_int)
+  profitable_trades(game, values, case).first()?.build
 }
 
 const two_bonuses = "perk A: craft yields +15%\nperk B: craft yields +10%\n"

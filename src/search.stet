@@ -10,7 +10,7 @@ import ./cases { Case }
 import ./exploit { Exploit, Step, makes_loop, needs_each_perk }
 import ./game { Action, Game }
 import ./plan
-import ./profit { perks_pushing, profitable_build }
+import ./profit { Trade, perks_pushing, profitable_trades }
 import ./simplex { Solver }
 import ./sparse { Entry, Vector }
 import ./valuation { Valuation }
@@ -20,9 +20,6 @@ pub type Verdict = exploit(Exploit) | clean(Valuation)
 data Loop { steps: List<Step>, build: List<Size> }
 
 type Finding = looped(Loop) | valued(Valuation)
-
-// An action as one build plays it.
-data Trade { action: Size, build: List<Size> }
 
 // One case of the search, and the work that's been done on it.
 type Branch {
@@ -195,7 +192,7 @@ fn Branch.revise(edit self, game: Game, action: Size) {
 }
 
 fn Branch.taking(self, game: Game, perk: Size) -> Branch {
-  @narrowed(@case.taking(game, perk), trade => trade.is_spoiled_by(game, perk))
+  @narrowed(@case.taking(game, perk), trade => spoils(game, perk, trade))
 }
 
 fn Branch.skipping(self, perk: Size) -> Branch {
@@ -229,24 +226,13 @@ pub fn gains(action: Action, build: [Size]) -> Vector {
   Vector.new(action.items().map(item => Entry { at: item, number: action.gain(item, build) }))
 }
 
-fn profitable_trades(game: Game, values: [Integer], case: Case) -> List<Trade> {
-  var trades = List<Trade>()
-  for index, action in game.actions {
-    if profitable_build(game, action, values, case) is some(build) {
-      trades.push(Trade { action: index, build })
-    }
-  }
-
-  trades
-}
-
 fn Branch.follow_mix(self, game: Game, mix: Vector) -> Answer {
   used = mix.entries.map(entry => @trades[entry.at])
   build = Set.of(used.flat_map(trade => trade.build)).keys().sorted()
   steps = steps_of(game, @trades, mix)
   if game.allows(build) and makes_loop(game, steps, build) { return :looped(Loop { steps, build }) }
 
-  perk = build.first_where(each => used.any(trade => trade.is_spoiled_by(game, each)))
+  perk = build.first_where(each => used.any(trade => spoils(game, each, trade)))
     else panic("with no perk in dispute, one build plays each trade at least as well")
 
   if not @case.is_open(perk) {
@@ -273,7 +259,7 @@ fn steps_of(game: Game, trades: [Trade], mix: Vector) -> List<Step> {
 }
 
 // Returns true if the perk excludes one that the trade relies on, or would weaken it.
-fn Trade.is_spoiled_by(self, game: Game, perk: Size) -> Bool {
-  game.perks[perk].rivals.any(rival => @build.has(rival))
-    or (not @build.has(perk) and perks_pushing(game.actions[@action], -1).has(perk))
+fn spoils(game: Game, perk: Size, trade: Trade) -> Bool {
+  game.perks[perk].rivals.any(rival => trade.build.has(rival))
+    or (not trade.build.has(perk) and perks_pushing(game.actions[trade.action], -1).has(perk))
 }

@@ -1,6 +1,6 @@
 import random
 import ./notation
-import ./profit { profitable_build }
+import ./profit { profitable_trades, search_alone }
 
 fn smithy(perks: [Text]) -> Game {
   notation.read("items gold, ore, ring\ncraft ring: 70 gold, 31 ore -> 90 ring\n{perks.join("\n")}")
@@ -9,7 +9,8 @@ fn smithy(perks: [Text]) -> Game {
 fn values_with(ring: Int) -> List<Integer> { [1000, 1000, ring].map(Integer.from_int) }
 
 fn build_for(game: Game, ring: Int) -> List<Size>? {
-  profitable_build(game, game.actions[0], values_with(ring), Case {})
+  prospect = search_alone(game, game.actions[0], values_with(ring), Case {})
+  if prospect is :profit(build) { build } else { none }
 }
 
 // Returns the most that a ring can be worth before this build makes a profit.
@@ -71,5 +72,6 @@ test "with too many unbeaten choices, the case is split and the answer is still 
   )
   (action, values) = (game.actions[0], [1, 1].map(Integer.from_int))
   expect may_profit(game, action, values, Case {})
-  expect profitable_build(game, action, values, Case {}) is none
+  expect search_alone(game, action, values, Case {}) is :no_profit
+  expect profitable_trades(game, values, Case {}).is_empty()
 }

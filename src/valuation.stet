@@ -3,7 +3,7 @@ import big { Integer }
 import ./cases { Case }
 import ./exploit { Step, has_no_loop, is_loop }
 import ./game { Game }
-import ./profit { are_positive, exact_profit, profitable_build }
+import ./profit { are_positive, exact_profit, profitable_trades }
 import ./promises { values_rule_out_loop }
 
 // What each item is worth. That may have to depend on the player's perks.
@@ -63,7 +63,7 @@ fn Valuation.holds_in(self, game: Game, case: Case) -> Bool {
   match self {
     :values(values) => values.size == game.items.size
       and values.all(value => value.sign() > 0)
-      and game.actions.all(action => profitable_build(game, action, values, case) is none)
+      and profitable_trades(game, values, case).is_empty()
     :split(perk, if_taken, if_skipped) => perk < game.perks.size
       and if_taken.holds_in(game, case.taking(game, perk))
       and if_skipped.holds_in(game, case.skipping(perk))
