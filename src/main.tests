@@ -705,3 +705,20 @@ test "forty perks that each exclude two others are fixed at once" with scenarios
       .contains("They hold for every legal choice of perks.")
   })
 }
+
+// A game of four items, with 28 ranks of one perk that has a catch.
+fn sword_smithy(price: Int) -> Text {
+  ranks = List.filled_by(28, rank => "perk L{rank}: craft yields +6%; craft costs +5%\n")
+  "items gold, ore, bar, sword\nbuy ore: 10 gold -> 1 ore\ncraft bar: 6 ore -> 5 bar\n"
+    + "craft sword: 6 bar -> 3 sword\nsell sword: 1 sword -> {price} gold\n{ranks.join("")}"
+}
+
+test "28 ranks of a perk are fixed at once, and make at most 29 cases" with scenarios {
+  with_tool(() => {
+    expect run_command("--print-fixed", input: sword_smithy(30))
+      == CommandResult { stdout: sword_smithy(21) }
+
+    verdict = run_command("", input: sword_smithy(21))
+    expect verdict.exit_code == 0 and verdict.stdout.count("\nCase ") <= 29
+  })
+}
