@@ -3,11 +3,21 @@
 import random
 import ./fix
 import ./notation
+import ./report
+import ./search
 
 // Returns the file that --print-fixed would print.
 fn fixed(file: Str) -> Text? {
   mended = fix.mend(file, notation.read(file))
   if mended.verdict is :clean(_) { mended.file.into_text() } else { none }
+}
+
+// Returns how many cases a plain run prints for a clean game.
+fn case_count(file: Str) -> Int {
+  game = notation.read(file)
+  verdict = search.judge(game)
+  expect verdict is :clean(_)
+  max(1, report.write(game, verdict).count("\nCase "))
 }
 
 fn shop(price: Int) -> Text {
@@ -40,4 +50,63 @@ test "groups of rivals don't multiply the work, whatever their shapes and their 
   var price = 900
   while price * percent / 100 > 1000 { price -= 1 }
   expect fixed(shop(900) + lines.join("\n")) == shop(price) + lines.join("\n")
+}
+
+// Ore is bought, made into bars and then swords, and sold. Each rank raises what both recipes
+// yield, and also what they cost or else what ore does.
+data Smithy { recipes: List<(Int, Int)>, ranks: Int, bonus: Int, penalty: Int, is_ore_dearer: Bool }
+
+fn Smithy.written(self, price: Int, seed: u64) -> Text {
+  var rng = random.new(seed)
+  var lines = List.filled_by(@ranks, rank => {
+    var effects: List<Text> = [
+      "craft yields +{@bonus}%",
+      "{if @is_ore_dearer { "buy" } else { "craft" }} costs +{@penalty}%",
+    ]
+
+    rng.shuffle(edit effects)
+    "perk Rank {rank}: {effects.join("; ")}"
+  })
+
+  lines.extend([
+    "items gold, ore, bar, sword",
+    "buy ore: 10 gold -> 1 ore",
+    "craft bar: {@recipes[0].0} ore -> {@recipes[0].1} bar",
+    "craft sword: {@recipes[1].0} bar -> {@recipes[1].1} sword",
+    "sell sword: 1 sword -> {price} gold",
+  ])
+
+  rng.shuffle(edit lines)
+  lines.join("\n")
+}
+
+// Returns the most that a sword can sell for, to a player with this many ranks.
+fn Smithy.break_even(self, taken: Int) -> Int {
+  (of_yields, of_costs) = (100 + taken * @bonus, 100 + taken * @penalty)
+  var spent = if @is_ore_dearer { (10 * of_costs).ceil_div(100) } else { 10 }, made = 1
+  for (cost, count) in @recipes {
+    spent *= if @is_ore_dearer { cost } else { (cost * of_costs).ceil_div(100) }
+    made *= count * of_yields / 100
+  }
+
+  spent / made
+}
+
+test "ranks of one perk make no more cases than there are numbers of them" {
+  seed = u64(each(0..30))
+  var rng = random.new(seed)
+  bonus = rng.between(3, 9)
+  smithy = Smithy {
+    recipes: List.filled_by(2, _ => (rng.between(4, 9), rng.between(2, 6))),
+    ranks: rng.between(20, 40),
+    bonus,
+    penalty: bonus - rng.below(3) + if seed % 3 == 0 { 4 * bonus } else { 0 },
+    is_ore_dearer: seed % 3 == 0,
+  }
+
+  price = List.filled_by(smithy.ranks + 1, taken => smithy.break_even(taken)).min()
+    else panic("a player may take no ranks")
+
+  expect fixed(smithy.written(999, seed)) == smithy.written(price, seed)
+  expect case_count(smithy.written(price, seed)) <= smithy.ranks + 1
 }

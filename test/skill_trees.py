@@ -44,6 +44,11 @@ def with_forks(world, count, small):
     return world
 
 
+def with_ranks(world, name, count, *effects):
+    world.perks |= {f"{name}{n}": list(effects) for n in range(count)}
+    return world
+
+
 def tallies(world, kinds):
     """How many of each kind of perk a legal build can have."""
     clusters = [{perk} for perk in world.perks]
@@ -113,3 +118,7 @@ def run(title, world, most_cases):
 if __name__ == "__main__":
     run("forks", with_forks(shop(300, 90), 40, ("sell", None, "yields", 1)), 1)
     run("forks whose two are better", with_forks(workshop(), 16, ("sell", None, "yields", 2)), 1)
+    run("forks across a trade", with_forks(shop(300, 90), 12, ("buy", None, "costs", -1)), 25)
+    run("ranks", with_ranks(workshop(), "L", 28, ("craft", None, "yields", 6), ("craft", None, "costs", 5)), 29)
+    dear = with_ranks(shop(300, 120), "L", 28, ("sell", None, "yields", 5), ("buy", None, "costs", 4))
+    run("ranks with a catch elsewhere", dear, 29)
