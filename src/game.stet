@@ -14,7 +14,8 @@ pub data Game {
 
 pub data Perk {
   name: Text,
-  rivals: List<Size>,  // the perks that it excludes
+  rivals: List<Size>,     // the perks that it excludes
+  kind: List<Size> = [],  // the perks that have the same effects, including itself
 }
 
 // A recipe, a trade with a vendor or a salvage rule.
@@ -136,6 +137,42 @@ fn sort_changes(edit amounts: List<Amount>, leaders: [Int]) {
   claim are_alike(amounts, old amounts)
 
   for edit amount in amounts { amount.changes.sort_by(change => leaders[change.perk]) }
+}
+
+// What all of a perk's effects add to one amount, whatever its base is.
+data NetBonus { place: Place, items: Integer, share: Integer }
+
+// Tells each perk which ones have the same effects, however those are worded or ordered.
+pub fn Game.find_kinds(edit self) {
+  claim @actions == old @actions and @perks.size == (old @perks).size
+
+  var effects = @perks.map(_ => List<NetBonus>())
+  for index, action in @actions {
+    for side in Side.all {
+      for at, amount in action.amounts(side) {
+        place = Place { action: index, side, at }
+        for change in amount.changes { add_bonus(edit effects[change.perk], place, change.bonus) }
+      }
+    }
+  }
+
+  var kinds = Map<List<NetBonus>, List<Size>>()
+  for perk, own in effects { kinds.get_or_insert(own, []).push(perk) }
+  for _, kind in kinds {
+    for perk in kind { @perks[perk].kind = kind }
+  }
+}
+
+fn add_bonus(edit effects: List<NetBonus>, place: Place, bonus: Bonus) {
+  if effects.last()?.place != place {
+    effects.push(NetBonus { place, items: Integer.from_int(0), share: Integer.from_int(0) })
+  }
+
+  edit net = effects[effects.size - 1]
+  match bonus {
+    :items(count) => net.items = net.items.add(count)
+    :millionths_of_base(share) => net.share = net.share.add(share)
+  }
 }
 
 pub fn Action.amounts(self, side: Side) -> edit List<Amount> {

@@ -44,6 +44,7 @@ pub fn read(input: [u8]) -> Game {
 
   if not lines.any(line => line.kind() is :adjust) { reader.allow_cheaper_sales() }
   reader.game.group_rivals()
+  reader.game.find_kinds()
   take reader.game
 }
 
