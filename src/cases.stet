@@ -1,16 +1,36 @@
 // Sets of builds, which the search splits until one table of values holds for each.
 import ./game { Game }
 
-// The builds that have every perk in `taken`, and none in `skipped`.
-pub data Case { taken: List<Size> = [], skipped: List<Size> = [] }
+// The builds that have every perk in `taken` and none in `skipped`, and meet every quota.
+pub data Case { taken: List<Size> = [], skipped: List<Size> = [], quotas: List<Quota> = [] }
+
+// How many of some perks a build has to have.
+pub data Quota { perks: List<Size>, least: Int, most: Int }
 
 pub Case is Ordered
+pub Quota is Ordered
+
+pub spec fn exact_held(perks: [Size], build: [Size]) -> Int { perks.count(perk => build.has(perk)) }
+
+pub spec fn Quota.covers(self, build: [Size]) -> Bool {
+  @least <= exact_held(@perks, build) <= @most
+}
+
+pub spec fn meets_all(quotas: [Quota], build: [Size]) -> Bool {
+  every quota in quotas { quota.covers(build) }
+}
 
 pub spec fn Case.covers(self, game: Game, build: [Size]) -> Bool {
   game.is_legal(build)
     and (every perk in @taken { build.has(perk) })
-    and every perk in @skipped { not build.has(perk) }
+    and (every perk in @skipped { not build.has(perk) })
+    and meets_all(@quotas, build)
 }
+
+// Returns how many of the perks the build has.
+pub fn held(perks: [Size], build: [Size]) -> Size { perks.count(perk => build.has(perk)) }
+
+pub fn Quota.allows(self, build: [Size]) -> Bool { @least <= held(@perks, build) <= @most }
 
 // Returns the game's perks, apart from these.
 pub fn others(game: Game, perks: [Size]) -> List<Size> {
@@ -23,17 +43,40 @@ pub fn Case.only(game: Game, build: [Size]) -> Case {
 }
 
 pub fn Case.taking(self, game: Game, perk: Size) -> Case {
-  Case { taken: @taken + [perk], skipped: @skipped + game.perks[perk].rivals }
+  Case { ..self, taken: @taken + [perk], skipped: @skipped + game.perks[perk].rivals }
 }
 
-pub fn Case.skipping(self, perk: Size) -> Case {
-  Case { taken: @taken, skipped: @skipped + [perk] }
-}
+pub fn Case.skipping(self, perk: Size) -> Case { Case { ..self, skipped: @skipped + [perk] } }
 
 pub fn Case.is_open(self, perk: Size) -> Bool { not @taken.has(perk) and not @skipped.has(perk) }
 
+// Returns the part of the case that meets the quota.
+pub fn Case.within(self, game: Game, quota: Quota) -> Case {
+  claim every build: List<Size> {
+    if @covers(game, build) and quota.covers(build) { result.covers(game, build) }
+  }
+
+  match quota.perks {
+    [perk] if quota.least > 0 => @taking(game, perk)
+    [perk] if quota.most < 1 => @skipping(perk)
+    else => Case { ..self, quotas: with_quota(@quotas, quota) }
+  }
+}
+
+// Adds the quota, or narrows the one that's about the same perks.
+pub fn with_quota(take quotas: List<Quota>, quota: Quota) -> List<Quota> {
+  claim every build: List<Size> {
+    if meets_all(old quotas, build) and quota.covers(build) { meets_all(result, build) }
+  }
+
+  at = quotas.find_where(each => each.perks == quota.perks) else return quotas + [quota]
+  quotas[at].least = max(quotas[at].least, quota.least)
+  quotas[at].most = min(quotas[at].most, quota.most)
+  quotas
+}
+
 // Returns the part of the case that has the perk, or the part that hasn't, or none if that's
-// plainly empty.
+// plainly empty. Its quotas are about the other perks, and one that they can't break is left out.
 pub fn Case.deciding(self, game: Game, perk: Size, is_taken: Bool) -> Case? {
   claim every build: List<Size> {
     if @covers(game, build) and build.has(perk) == is_taken {
@@ -42,5 +85,42 @@ pub fn Case.deciding(self, game: Game, perk: Size, is_taken: Bool) -> Case? {
   }
 
   if is_taken and @skipped.has(perk) { return none }
-  if is_taken { @taking(game, perk) } else { @skipping(perk) }
+  var quotas = List<Quota>()
+  for quota in @quotas {
+    invariant every build: List<Size> {
+      if @covers(game, build) and build.has(perk) == is_taken { meets_all(quotas, build) }
+    }
+
+    rest = quota.without(perk, is_taken)
+    if rest.least > rest.most { return none }
+    if rest.least > 0 or rest.most < rest.perks.size { quotas.push(rest) }
+  }
+
+  part = Case { taken: @taken, skipped: @skipped, quotas }
+  if is_taken { part.taking(game, perk) } else { part.skipping(perk) }
+}
+
+// Returns what the quota asks of its other perks, once this one is decided.
+fn Quota.without(self, perk: Size, is_taken: Bool) -> Quota {
+  claim every build: List<Size> {
+    if @covers(build) and build.has(perk) == is_taken { result.covers(build) }
+  }
+
+  perks = @perks.filter(other => other != perk)
+  used = if is_taken { @perks.size - perks.size } else { 0 }
+  prove every build: List<Size> {
+    if build.has(perk) == is_taken { exact_held(perks, build) == exact_held(@perks, build) - used }
+  } by {
+    held_without(@perks, perk, build)
+  }
+
+  Quota { perks, least: max(@least - used, 0), most: min(@most - used, perks.size) }
+}
+
+proof fn held_without(perks: [Size], perk: Size, build: [Size]) {
+  spec rest = perks.filter(other => other != perk)
+  claim exact_held(perks, build)
+    == exact_held(rest, build) + if build.has(perk) { perks.size - rest.size } else { 0 }
+
+  if perks.size > 0 { held_without(perks[..perks.size - 1], perk, build) }
 }

@@ -63,13 +63,13 @@ pub spec fn Frontier.covers(self, game: Game, terms: [Term], build: [Size]) -> B
   has_stand_in(@choices, game, terms, @waiting, build)
 }
 
-// Starts with the case's own perks. It's worth deciding those that may help.
+// Starts with the case's own perks. It's worth deciding those that may help, and those in a quota.
 pub fn Frontier.new(game: Game, terms: [Term], case: Case) -> Frontier {
   claim every build: List<Size> {
     if case.covers(game, build) { result.covers(game, terms, build) }
   }
 
-  var perks = Set<Size>()
+  var perks = Set.of(case.quotas.flat_map(quota => quota.perks))
   for term in terms {
     for change in term.amount.changes {
       if change.millionths.sign() == term.direction and case.is_open(change.perk) {
@@ -106,7 +106,7 @@ pub fn best_totals(game: Game, terms: [Term], case: Case) -> Totals {
 
 // Keeps just what matters to the waiting perks, so that choices with the same future are equal.
 fn bearing_on(case: Case, waiting: [Size]) -> Case {
-  Case { skipped: waiting.filter(perk => case.skipped.has(perk)) }
+  Case { skipped: waiting.filter(perk => case.skipped.has(perk)), quotas: case.quotas }
 }
 
 // Decides one more perk.

@@ -86,6 +86,7 @@ fn glance(game: Game, action: Action, values: [Integer], case: Case) -> Glance {
   most_earned = worth_bound(game, action.yields, values, case, 1)
   least_spent = worth_bound(game, action.costs, values, case, -1)
   if most_earned.compare(least_spent) <= 0 { return :sure(:no_profit) }
+  if case.quotas.first() is some(quota) { return :doubtful(quota.perks[0]) }
 
   // Unless a helpful perk has a catch, taking them all reaches those bounds.
   helpful = perks_pushing(action, 1).filter(perk => case.is_open(perk))

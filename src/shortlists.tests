@@ -1,5 +1,7 @@
 import random
+import ./cases { Quota }
 import ./notation
+import ./profit { search_alone }
 
 const perk_count = 7
 
@@ -27,10 +29,30 @@ fn draw_game(edit rng: random.Rng) -> Game {
   notation.read(lines.join("\n"))
 }
 
-fn legal_builds(game: Game) -> List<List<Size>> {
+// Draws up to two quotas, and may take or skip another perk.
+fn draw_case(edit rng: random.Rng, game: Game) -> Case {
+  var perks = List.filled_by(perk_count, perk => Size(perk)), case = Case {}
+  rng.shuffle(edit perks)
+  for group in perks.chunks(3) {
+    if rng.chance(0.4) { continue }
+    least = rng.below(group.size + 1)
+    case = case.within(game, Quota { perks: group, least, most: rng.between(least, group.size) })
+  }
+
+  case
+}
+
+fn builds_in(game: Game, case: Case) -> List<List<Size>> {
   var builds: List<List<Size>> = [[]]
   for perk in 0..perk_count { builds.append(builds.map(build => build + [perk])) }
-  builds.filter(build => game.allows(build))
+  builds.filter(build => {
+    game.allows(build)
+      and case.taken.all(perk => build.has(perk))
+      and not case.skipped.any(perk => build.has(perk))
+      and case.quotas.all(quota => {
+        quota.least <= build.count(perk => quota.perks.has(perk)) <= quota.most
+      })
+  })
 }
 
 fn profit_of(action: Action, values: [Int], build: [Size]) -> Int {
@@ -38,17 +60,17 @@ fn profit_of(action: Action, values: [Int], build: [Size]) -> Int {
     .sum(item => values[item] * (action.gain(item, build).to_int() else panic("it's small")))
 }
 
-test "each action gets its most profitable build, from one shortlist" (seed: u64) {
+test "each action gets the case's most profitable build, from one shortlist" (seed: u64) {
   var rng = random.new(seed), known = List<Shortlist>()
   game = draw_game(edit rng)
+  case = draw_case(edit rng, game)
   values = List.filled_by(3, _ => rng.between(1, 9))
+  builds = builds_in(game, case)
   for action in game.actions {
-    most = legal_builds(game).map(build => profit_of(action, values, build)).max()
-      else panic("it's legal to take no perks")
-
-    match best_build(game, action, values.map(Integer.from_int), Case {}, edit known) {
+    most = builds.map(build => profit_of(action, values, build)).max() else 0
+    match best_build(game, action, values.map(Integer.from_int), case, edit known) {
       some(:profit(build)) => {
-        expect game.allows(build) and most > 0 and profit_of(action, values, build) == most
+        expect builds.has(build.sorted()) and most > 0 and profit_of(action, values, build) == most
       }
       some(:no_profit) => expect most <= 0
       none => panic("seven perks don't make too many choices")
@@ -56,4 +78,18 @@ test "each action gets its most profitable build, from one shortlist" (seed: u64
   }
 
   expect known.size == 1
+}
+
+test "without a shortlist, a profitable build is found if the case has one" (seed: u64) {
+  var rng = random.new(seed)
+  game = draw_game(edit rng)
+  case = draw_case(edit rng, game)
+  values = List.filled_by(3, _ => rng.between(1, 9))
+  for action in game.actions {
+    profitable = builds_in(game, case).filter(build => profit_of(action, values, build) > 0)
+    match search_alone(game, action, values.map(Integer.from_int), case) {
+      :profit(build) => expect profitable.has(build.sorted())
+      :no_profit => expect profitable.is_empty()
+    }
+  }
 }

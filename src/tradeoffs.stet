@@ -34,7 +34,9 @@ pub fn may_profit(game: Game, action: Action, values: [Integer], case: Case) -> 
 
     // The first has a great yield. If it already pays, there's no need to look further.
     boldest = frontier.choices.first() else return false
-    if profit_at(terms, boldest.totals).sign() > 0 { return true }
+    if boldest.rest.quotas.is_empty() and profit_at(terms, boldest.totals).sign() > 0 {
+      return true
+    }
   }
 }
 
