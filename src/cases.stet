@@ -7,6 +7,9 @@ pub data Case { taken: List<Size> = [], skipped: List<Size> = [], quotas: List<Q
 // How many of some perks a build has to have.
 pub data Quota { perks: List<Size>, least: Int, most: Int }
 
+// Splits builds into those that have at least this many of the perks, and those that have fewer.
+pub data Threshold { perks: List<Size>, least: Size }
+
 pub Case is Ordered
 pub Quota is Ordered
 
@@ -31,6 +34,10 @@ pub spec fn Case.covers(self, game: Game, build: [Size]) -> Bool {
 pub fn held(perks: [Size], build: [Size]) -> Size { perks.count(perk => build.has(perk)) }
 
 pub fn Quota.allows(self, build: [Size]) -> Bool { @least <= held(@perks, build) <= @most }
+
+pub fn Threshold.met(self) -> Quota { Quota { perks: @perks, least: @least, most: @perks.size } }
+
+pub fn Threshold.missed(self) -> Quota { Quota { perks: @perks, least: 0, most: @least - 1 } }
 
 // Returns the game's perks, apart from these.
 pub fn others(game: Game, perks: [Size]) -> List<Size> {

@@ -1,6 +1,7 @@
 // Writes a verdict for a designer to read.
 import big { Integer }
 import unicode
+import ./cases { Quota, with_quota }
 import ./exploit { Exploit }
 import ./fix { Mended }
 import ./game { Amount, Game }
@@ -158,19 +159,25 @@ fn write_clean(game: Game, valuation: Valuation) -> Text {
   text
 }
 
-fn tables_of(game: Game, valuation: Valuation, conditions: [Text]) -> List<Table> {
+fn tables_of(game: Game, valuation: Valuation, quotas: [Quota]) -> List<Table> {
   match valuation {
     :values(values) => [
       Table {
-        conditions: copy conditions,
+        conditions: quotas.map(quota => condition_text(game, quota)),
         prices: values.map(value => Price(value, values[money])),
       },
     ]
-    :split(perk, if_taken, if_skipped) => {
-      name = game.perks[perk].name
-      tables_of(game, if_skipped, conditions + ["without {name}"])
-        + tables_of(game, if_taken, conditions + ["with {name}"])
+    :split(threshold, if_met, if_missed) => {
+      tables_of(game, if_missed, with_quota(copy quotas, threshold.missed()))
+        + tables_of(game, if_met, with_quota(copy quotas, threshold.met()))
     }
+  }
+}
+
+fn condition_text(game: Game, quota: Quota) -> Text {
+  match quota.perks.map(perk => game.perks[perk].name) {
+    [name] => if quota.least > 0 { "with {name}" } else { "without {name}" }
+    names => "with {quota.least} to {quota.most} of ({names.join(", ")})"
   }
 }
 

@@ -1,4 +1,5 @@
 import ./audit
+import ./cases { Threshold }
 import ./notation
 import ./search
 import ./toy { Toy }
@@ -45,6 +46,8 @@ test "the model's games reach every kind of verdict" {
   expect kinds.size == 6 and kinds.all((_, count) => count >= 50)
 }
 
+fn having(perk: Size) -> Threshold { Threshold { perks: [perk], least: 1 } }
+
 test "a later case lists how it differs from the first, and not from the one before" {
   game = notation.read("""
     items gold, gem
@@ -55,9 +58,9 @@ test "a later case lists how it differs from the first, and not from the one bef
 
   (cheap, dear) = ([2, 7].map(Integer.from_int), [2, 16].map(Integer.from_int))
   valuation = Valuation.split(
-    0,
-    :split(1, :values(dear), :values(cheap)),
-    :split(1, :values(cheap), :values(dear)),
+    having(0),
+    :split(having(1), :values(dear), :values(cheap)),
+    :split(having(1), :values(cheap), :values(dear)),
   )
   expect write(game, :clean(valuation)) == """
     No loop exists. No action makes a profit under these values, in gold.
@@ -76,6 +79,31 @@ test "a later case lists how it differs from the first, and not from the one bef
     Case 4, with A, with B: as case 1.
 
     """
+}
+
+test "a heading counts like perks once, however often they were split" {
+  game = notation.read("""
+    items gold, gem
+    buy gem: 10 gold -> 1 gem
+    perk A: buy costs -1
+    perk B: buy costs -2
+    perk C: buy costs -1
+    perk D: buy costs -1
+    """)
+
+  table = Valuation.values([1, 5].map(Integer.from_int))
+  valuation = Valuation.split(
+    Threshold { perks: [0, 2, 3], least: 1 },
+    :split(having(1), :split(Threshold { perks: [0, 2, 3], least: 3 }, table, table), table),
+    table,
+  )
+
+  expect write(game, :clean(valuation)).lines().filter(line => line.starts_with("Case")) == [
+    "Case 1, with 0 to 0 of (A, C, D):",
+    "Case 2, with 1 to 3 of (A, C, D), without B: as case 1.",
+    "Case 3, with 1 to 2 of (A, C, D), with B: as case 1.",
+    "Case 4, with 3 to 3 of (A, C, D), with B: as case 1.",
+  ]
 }
 
 const gem_shop = "items gold, gem\nbuy gem: 10 gold -> 1 gem\n"

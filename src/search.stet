@@ -6,7 +6,7 @@
 // dispute.
 import big { Integer }
 import random
-import ./cases { Case }
+import ./cases { Case, Threshold }
 import ./exploit { Exploit, Step, makes_loop, needs_each_perk }
 import ./game { Action, Game }
 import ./plan
@@ -107,7 +107,8 @@ fn settle(game: Game, take branch: Branch, edit scout: Scout) -> Finding {
 
   match take settle(game, branch.skipping(perk), edit scout) {
     :looped(found) => :looped(found)
-    :valued(if_skipped) => :valued(:split(perk, if_taken, if_skipped))
+    :valued(if_skipped) =>
+      :valued(:split(Threshold { perks: [perk], least: 1 }, if_taken, if_skipped))
   }
 }
 

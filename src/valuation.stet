@@ -1,6 +1,6 @@
 // The values that come with a clean verdict, and the check that they have to pass.
 import big { Integer }
-import ./cases { Case }
+import ./cases { Case, Threshold, exact_held }
 import ./exploit { Step, has_no_loop, is_loop }
 import ./game { Game }
 import ./profit { are_positive, exact_profit, profitable_trades }
@@ -9,15 +9,16 @@ import ./promises { values_rule_out_loop }
 // What each item is worth. That may have to depend on the player's perks.
 pub type Valuation =
   | values(List<Integer>)
-  | split(perk: Size, if_taken: Valuation, if_skipped: Valuation)
+  | split(threshold: Threshold, if_met: Valuation, if_missed: Valuation)
 
 pub spec fn Valuation.values_for(self, build: [Size]) -> [Integer] {
   match self {
     :values(values) => values
-    :split(perk, if_taken, if_skipped) => if build.has(perk) {
-      if_taken.values_for(build)
+    :split(threshold, if_met, if_missed) => if exact_held(threshold.perks, build)
+        >= threshold.least {
+      if_met.values_for(build)
     } else {
-      if_skipped.values_for(build)
+      if_missed.values_for(build)
     }
   }
 }
@@ -64,8 +65,8 @@ fn Valuation.holds_in(self, game: Game, case: Case) -> Bool {
     :values(values) => values.size == game.items.size
       and values.all(value => value.sign() > 0)
       and profitable_trades(game, values, case).is_empty()
-    :split(perk, if_taken, if_skipped) => perk < game.perks.size
-      and if_taken.holds_in(game, case.taking(game, perk))
-      and if_skipped.holds_in(game, case.skipping(perk))
+    :split(threshold, if_met, if_missed) => threshold.perks.all(perk => perk < game.perks.size)
+      and if_met.holds_in(game, case.within(game, threshold.met()))
+      and if_missed.holds_in(game, case.within(game, threshold.missed()))
   }
 }

@@ -12,31 +12,50 @@ const market = """
 
 fn table_of(values: [Int]) -> Valuation { :values(values.map(value => Integer.from_int(value))) }
 
+fn having(perk: Size) -> Threshold { Threshold { perks: [perk], least: 1 } }
+
 fn passes(valuation: Valuation) -> Bool {
   valuation.passes_check(notation.read(market + "exclusive Buyer, Seller"))
 }
 
 test "values may depend on a perk" {
-  expect passes(:split(0, table_of([1, 8, 1]), table_of([1, 10, 1])))
-  expect passes(:split(1, table_of([1, 10, 1]), table_of([1, 8, 1])))
+  expect passes(:split(having(0), table_of([1, 8, 1]), table_of([1, 10, 1])))
+  expect passes(:split(having(1), table_of([1, 10, 1]), table_of([1, 8, 1])))
 }
 
 test "no build may be left with a profit" {
   expect not passes(table_of([1, each(7..=11), 1]))
-  expect not passes(:split(0, table_of([1, 8, 1]), table_of([1, 9, 1])))
-  expect not passes(:split(0, table_of([1, 9, 1]), table_of([1, 10, 1])))
-  expect not passes(:split(2, table_of([1, 8, 1]), table_of([1, 10, 1])))
+  expect not passes(:split(having(0), table_of([1, 8, 1]), table_of([1, 9, 1])))
+  expect not passes(:split(having(0), table_of([1, 9, 1]), table_of([1, 10, 1])))
+  expect not passes(:split(having(2), table_of([1, 8, 1]), table_of([1, 10, 1])))
 }
 
 test "perks that don't exclude each other have to be covered together" {
-  expect not Valuation.split(0, table_of([1, 8, 1]), table_of([1, 10, 1]))
+  expect not Valuation.split(having(0), table_of([1, 8, 1]), table_of([1, 10, 1]))
     .passes_check(notation.read(market))
+}
+
+test "values may depend on how many of some perks a player has" {
+  game = notation.read("""
+    items gold, gem
+    buy gem: 10 gold -> 1 gem
+    sell gem: 1 gem -> 9 gold
+    perk A: buy costs +1; sell yields +1
+    perk B: buy costs +1; sell yields +1
+    perk C: buy costs +1; sell yields +1
+    """)
+
+  // With n perks, a gem has to be worth 9 + n or 10 + n.
+  (least, few, many) = (each(0..=4), each(9..=13), each(9..=13))
+  threshold = Threshold { perks: [0, 1, 2], least }
+  expect Valuation.split(threshold, table_of([1, many]), table_of([1, few])).passes_check(game)
+    == (least == 2 and few == 10 and many == 12)
 }
 
 test "every item needs a value above zero" {
   expect not passes(table_of([0, 0, 0]))
-  expect not passes(:split(0, table_of([1, 8, each(0, -1)]), table_of([1, 10, 1])))
-  expect not passes(:split(0, table_of([1, 8]), table_of([1, 10])))
+  expect not passes(:split(having(0), table_of([1, 8, each(0, -1)]), table_of([1, 10, 1])))
+  expect not passes(:split(having(0), table_of([1, 8]), table_of([1, 10])))
 }
 
 test "values for one build needn't suit any other" {
