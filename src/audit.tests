@@ -97,7 +97,10 @@ pub fn replay(toy: Toy, report: Str) -> List<Text> {
 
 data Fraction { numerator: Int, denominator: Int }
 
-data Case { taken: List<Text> = [], skipped: List<Text> = [], values: List<Fraction> }
+// How many of these perks a build has.
+data Condition { names: List<Text>, least: Int, most: Int }
+
+data Case { conditions: List<Condition> = [], values: List<Fraction> }
 
 // Reads "  ore   13/3  about 4.33".
 fn row_in(line: Str) -> (Size, Fraction) {
@@ -136,19 +139,34 @@ fn case_in(paragraph: Str, earlier: [Case]) -> Case {
     }
   }
 
-  for condition in conditions.split_text(", ") {
-    if condition.strip_prefix("with ") is some(perk) {
-      case.taken.push(perk)
-    } else {
-      case.skipped.push(between(condition, "without "))
-    }
+  var rest = "{conditions}, "
+  while not rest.is_empty() {
+    (condition, after) = rest.cut_text(if rest.cut(',').0.has('(') { "), " } else { ", " })
+    case.conditions.push(condition_in(condition))
+    rest = after else panic("'{condition}' doesn't end")
   }
 
   case
 }
 
+// Reads "with A", "without A" or "with 1 to 2 of (A, B, C".
+fn condition_in(text: Str) -> Condition {
+  if text.strip_prefix("without ") is some(name) {
+    return Condition { names: [name], least: 0, most: 0 }
+  }
+
+  (range, listed) = between(text, "with ").cut_text(" of (")
+  names = listed else return Condition { names: [range], least: 1, most: 1 }
+  (least, most) = range.cut_text(" to ")
+  Condition {
+    names: names.split_text(", ").map(name => "{name}"),
+    least: number(least),
+    most: number(most else ""),
+  }
+}
+
 fn Case.covers(self, build: [Text]) -> Bool {
-  @taken.all(perk => build.has(perk)) and not @skipped.any(perk => build.has(perk))
+  @conditions.all(each => each.least <= build.count(perk => each.names.has(perk)) <= each.most)
 }
 
 fn cases_in(toy: Toy, report: Str) -> List<Case> {
@@ -189,6 +207,11 @@ pub fn verify(toy: Toy, report: Str) -> Int {
   for case in cases {
     expect case.values[toy.money] == Fraction { numerator: 1, denominator: 1 }
     expect builds.any(build => case.covers(build))
+    for condition in case.conditions {
+      expect condition.names.all(
+        name => perks.has(name) and toy.are_alike(name, condition.names[0])
+      )
+    }
   }
 
   for build in builds {

@@ -230,6 +230,10 @@ test "the model's games with endings reach every kind of fix" {
   }
 }
 
+test "a drawn game with like perks gets the fix that the model ranks first" (seed: u64) {
+  _ = try_toy(Toy.adjustable(seed, scale: 8).with_like_perks(seed), seed)
+}
+
 test "a fix is clean and allowed when a perk turns an amount around" (seed: u64, which: u8) {
   var toy = each(Toy.adjustable(seed, scale: 8), Toy.with_endings(seed, scale: 8))
   leeways = toy.leeways(seed)

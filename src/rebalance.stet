@@ -41,7 +41,7 @@ pub fn Rebalancer.new(game: Game) -> Rebalancer {
 pub fn Rebalancer.sweep(edit self) -> Bool {
   var sweep = Sweep(@game), has_changed = false
   while sweep.next_looping_build(@game) is some(build) {
-    for action in @close_loops(filled_out(@game, build, edit @rng)) { sweep.revise(@game, action) }
+    for action in @close_loops(filled_out(@game, build, edit @rng)) { sweep.revise(action) }
     has_changed = true
   }
 

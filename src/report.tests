@@ -9,10 +9,13 @@ fn report_on(text: Str) -> Text {
   write(game, search.judge(game))
 }
 
+// Rounding decides a game with small counts, and percentages decide one with larger counts.
+fn draw_toy(seed: u64) -> Toy {
+  Toy(seed, scale: if seed % 3 == 0 { 1 } else { 8 })
+}
+
 // Holds the printed verdict to the model, and returns what kind it was.
-fn try_toy(seed: u64) -> Text {
-  // Rounding decides a game with small counts, and percentages decide one with larger counts.
-  toy = Toy(seed, scale: if seed % 3 == 0 { 1 } else { 8 })
+fn try_toy(toy: Toy, seed: u64) -> Text {
   report = report_on(toy.written(seed))
   if report.starts_with("Exploit") {
     build = audit.replay(toy, report)
@@ -37,13 +40,29 @@ fn try_toy(seed: u64) -> Text {
   }
 }
 
-test "a printed verdict stands up in the model" (seed: u64) { _ = try_toy(seed) }
+test "a printed verdict stands up in the model" (seed: u64) { _ = try_toy(draw_toy(seed), seed) }
 
 test "the model's games reach every kind of verdict" {
   set_time_limit(120s)
   var kinds = Map<Text, Int>()
-  for seed in 0..3000 { kinds.increment(try_toy(u64(seed))) }
+  for seed in 0..3000 { kinds.increment(try_toy(draw_toy(u64(seed)), u64(seed))) }
   expect kinds.size == 6 and kinds.all((_, count) => count >= 50)
+}
+
+test "a printed verdict that may count perks stands up in the model" (seed: u64) {
+  _ = try_toy(draw_toy(seed).with_like_perks(seed), seed)
+}
+
+test "the model's games with like perks often have cases that count them" {
+  set_time_limit(120s)
+  var counted = 0
+  for seed in 0..1500 {
+    toy = draw_toy(u64(seed)).with_like_perks(u64(seed))
+    _ = try_toy(toy, u64(seed))
+    if report_on(toy.written(u64(seed))).contains(" of (") { counted += 1 }
+  }
+
+  expect counted >= 100
 }
 
 fn having(perk: Size) -> Threshold { Threshold { perks: [perk], least: 1 } }

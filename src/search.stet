@@ -3,14 +3,15 @@
 // Trying each build would take too long. So the solver is given an easier game, in which a player
 // may pick different perks for each action. Values for that game hold for every build. A loop in it
 // is real if one build can play it all, and otherwise the search splits on a perk that's in
-// dispute.
+// dispute, or on how many a player has of some like perks.
 import big { Integer }
 import random
-import ./cases { Case, Threshold }
+import ./cases { Case, Quota, Threshold }
+import ./disputes { Dispute, Use }
 import ./exploit { Exploit, Step, makes_loop, needs_each_perk }
 import ./game { Action, Game }
 import ./plan
-import ./profit { Trade, perks_pushing, profitable_trades }
+import ./profit { Trade, profitable_trades }
 import ./simplex { Solver }
 import ./sparse { Entry, Vector }
 import ./valuation { Valuation }
@@ -25,11 +26,12 @@ type Finding = looped(Loop) | valued(Valuation)
 type Branch {
   case: Case,
   solver: Solver,
-  trades: List<Trade>,  // all that the solver has been told of, in its order
+  // all that the solver has been told of, in its order, or none once withdrawn
+  trades: List<Trade?>,
 }
 
 // What the solver says of a case, without splitting it.
-type Answer = looped(Loop) | values(List<Integer>) | disputed(perk: Size)
+type Answer = looped(Loop) | values(List<Integer>) | disputed(Threshold)
 
 // Looks ahead of the search for a loop. Its seed is fixed, so a game always gets the same report.
 type Scout { root: Branch, splits: Int = 0, rng: random.Rng = random.new(0) }
@@ -92,7 +94,7 @@ fn explore(game: Game, case: Case) -> Finding {
 
 // Returns values for all of the branch's builds, or else a loop from anywhere in the search.
 fn settle(game: Game, take branch: Branch, edit scout: Scout) -> Finding {
-  perk = match take branch.solve(game) {
+  threshold = match take branch.solve(game) {
     :looped(found) => return :looped(found)
     :values(values) => return :valued(:values(values))
     :disputed(disputed) => disputed
@@ -100,15 +102,14 @@ fn settle(game: Game, take branch: Branch, edit scout: Scout) -> Finding {
 
   if scout.look(game) is some(found) { return :looped(found) }
 
-  if_taken = match take settle(game, branch.taking(game, perk), edit scout) {
+  if_met = match take settle(game, branch.within(game, threshold.met()), edit scout) {
     :looped(found) => return :looped(found)
     :valued(valuation) => valuation
   }
 
-  match take settle(game, branch.skipping(perk), edit scout) {
+  match take settle(game, branch.within(game, threshold.missed()), edit scout) {
     :looped(found) => :looped(found)
-    :valued(if_skipped) =>
-      :valued(:split(Threshold { perks: [perk], least: 1 }, if_taken, if_skipped))
+    :valued(if_missed) => :valued(:split(threshold, if_met, if_missed))
   }
 }
 
@@ -126,13 +127,18 @@ fn Scout.look(edit self, game: Game) -> Loop? {
   descend(game, copy @root, odds, edit @rng)
 }
 
-// Takes each disputed perk with these odds.
+// Takes the half that has more perks with these odds.
 fn descend(game: Game, take branch: Branch, odds: F64, edit rng: random.Rng) -> Loop? {
   match take branch.solve(game) {
     :looped(found) => found
     :values(_) => none
-    :disputed(perk) => {
-      half = if rng.chance(odds) { branch.taking(game, perk) } else { branch.skipping(perk) }
+    :disputed(threshold) => {
+      half = if rng.chance(odds) {
+        branch.within(game, threshold.met())
+      } else {
+        branch.within(game, threshold.missed())
+      }
+
       descend(game, half, odds, edit rng)
     }
   }
@@ -153,11 +159,11 @@ pub fn Sweep.next_looping_build(edit self, game: Game) -> List<Size>? {
     match take @waiting[@waiting.size - 1].solve(game) {
       :looped(found) => return take found.build
       :values(_) => _ = @waiting.pop()
-      :disputed(perk) => {
+      :disputed(threshold) => {
         if @scout.look(game) is some(found) { return found.build }
         branch = @waiting.remove(@waiting.size - 1)
-        @waiting.push(branch.skipping(perk))
-        @waiting.push(branch.taking(game, perk))
+        @waiting.push(branch.within(game, threshold.missed()))
+        @waiting.push(branch.within(game, threshold.met()))
       }
     }
   }
@@ -165,10 +171,11 @@ pub fn Sweep.next_looping_build(edit self, game: Game) -> List<Size>? {
   none
 }
 
-// Call this for each action whose amounts have changed.
-pub fn Sweep.revise(edit self, game: Game, action: Size) {
-  @scout.root.revise(game, action)
-  for edit branch in @waiting { branch.revise(game, action) }
+// Call this for each action whose amounts have changed. Its trades are forgotten, and come back
+// with their new amounts once they'd make a profit.
+pub fn Sweep.revise(edit self, action: Size) {
+  @scout.root.revise(action)
+  for edit branch in @waiting { branch.revise(action) }
 }
 
 // The solver starts with no perks but the case's own, and is told of another build for an action
@@ -184,30 +191,24 @@ fn Branch.add(edit self, game: Game, trade: Trade) {
   @trades.push(trade)
 }
 
-fn Branch.revise(edit self, game: Game, action: Size) {
-  for at, trade in @trades {
-    if trade.action == action { @solver.withdraw(at) }
+fn Branch.revise(edit self, action: Size) {
+  for at, edit trade in @trades {
+    if trade?.action == action {
+      @solver.withdraw(at)
+      trade = none
+    }
   }
-
-  @add(game, Trade { action, build: copy @case.taken })
-}
-
-fn Branch.taking(self, game: Game, perk: Size) -> Branch {
-  @narrowed(@case.taking(game, perk), trade => spoils(game, perk, trade))
-}
-
-fn Branch.skipping(self, perk: Size) -> Branch {
-  @narrowed(@case.skipping(perk), trade => trade.build.has(perk))
 }
 
 // Each half of a split keeps the solver's work, apart from the trades that it rules out.
-fn Branch.narrowed(self, case: Case, is_ruled_out: fn(Trade) -> Bool) -> Branch {
+fn Branch.within(self, game: Game, quota: Quota) -> Branch {
   var solver = copy @solver
-  for at, trade in @trades {
-    if is_ruled_out(trade) { solver.withdraw(at) }
+  trades = @trades.map(trade => disputes.refit(game, @case, try trade, quota))
+  for at, trade in trades {
+    if trade is none and @trades[at] is not none { solver.withdraw(at) }
   }
 
-  Branch { case, solver, trades: copy @trades }
+  Branch { case: @case.within(game, quota), solver, trades }
 }
 
 fn Branch.solve(edit self, game: Game) -> Answer {
@@ -228,27 +229,26 @@ pub fn gains(action: Action, build: [Size]) -> Vector {
 }
 
 fn Branch.follow_mix(self, game: Game, mix: Vector) -> Answer {
-  used = mix.entries.map(entry => @trades[entry.at])
-  build = Set.of(used.flat_map(trade => trade.build)).keys().sorted()
-  steps = steps_of(game, @trades, mix)
-  if game.allows(build) and makes_loop(game, steps, build) { return :looped(Loop { steps, build }) }
+  uses = mix.entries.map(entry => Use {
+    trade: @trades[entry.at] else panic("a trade that's withdrawn isn't made"),
+    times: entry.number,
+  })
 
-  perk = build.first_where(each => used.any(trade => spoils(game, each, trade)))
-    else panic("with no perk in dispute, one build plays each trade at least as well")
-
-  if not @case.is_open(perk) {
-    panic("all of a case's trades agree on the perks that it settles")
+  dispute = Dispute { case: @case, uses }
+  if dispute.joint_build(game) is some(build) {
+    steps = steps_of(game, uses)
+    if makes_loop(game, steps, build) { return :looped(Loop { steps, build }) }
   }
 
-  :disputed(perk)
+  :disputed(dispute.best_split(game))
 }
 
 // Returns one step for each action that the mix uses, in the game's order.
-fn steps_of(game: Game, trades: [Trade], mix: Vector) -> List<Step> {
+fn steps_of(game: Game, uses: [Use]) -> List<Step> {
   var times = List.filled(game.actions.size, Integer.from_int(0))
-  for entry in mix.entries {
-    action = trades[entry.at].action
-    times[action] = times[action].add(entry.number)
+  for use in uses {
+    action = use.trade.action
+    times[action] = times[action].add(use.times)
   }
 
   var steps = List<Step>()
@@ -257,10 +257,4 @@ fn steps_of(game: Game, trades: [Trade], mix: Vector) -> List<Step> {
   }
 
   steps
-}
-
-// Returns true if the perk excludes one that the trade relies on, or would weaken it.
-fn spoils(game: Game, perk: Size, trade: Trade) -> Bool {
-  game.perks[perk].rivals.any(rival => trade.build.has(rival))
-    or (not trade.build.has(perk) and perks_pushing(game.actions[trade.action], -1).has(perk))
 }

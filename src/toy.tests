@@ -107,6 +107,15 @@ pub fn Toy.allows(self, build: [Text]) -> Bool {
   @exclusions.all(group => group.count(perk => build.has(perk)) <= 1)
 }
 
+// Returns true if the perks have the same effects.
+pub fn Toy.are_alike(self, one: Str, other: Str) -> Bool {
+  all_builds().all(build => {
+    build.has(one) or build.has(other) or @recipes.all(recipe => {
+      @trade(recipe.name, build + [one]) == @trade(recipe.name, build + [other])
+    })
+  })
+}
+
 // Returns a game with no perks, in which each action is as this build plays it.
 pub fn Toy.fixed_at(self, build: [Text]) -> Toy {
   Toy {
@@ -271,6 +280,30 @@ pub fn Toy.with_endings(seed: u64, scale: Int = 1) -> Toy {
   }
 
   toy
+}
+
+// Gives some of the perks the effects of one of the first two, and leaves them their own rivals.
+pub fn Toy.with_like_perks(take self, seed: u64) -> Toy {
+  var rng = random.stream(seed, 5)
+
+  // The second action often undoes the first, so these make values depend on how many are taken.
+  for at, perk in perks[..2] {
+    if rng.chance(0.4) { continue }
+    @effects.retain(effect => effect.perk != perk)
+    for (recipe, side) in [(@recipes[at], Side.yields), (@recipes[1 - at], Side.costs)] {
+      bonus = Bonus.percent(10_000 * rng.between(15, 40))
+      @effects.push(Effect { perk, target: recipe.name, tags: [], side, bonus, item: none })
+    }
+  }
+
+  for perk in perks[2..] {
+    if rng.chance(0.2) { continue }
+    model = pick(edit rng, perks[..2])
+    @effects.retain(effect => effect.perk != perk)
+    @effects.append(@effects.filter(it => it.perk == model).map(it => Effect { ..it, perk }))
+  }
+
+  self
 }
 
 // Has a perk leave the amount as it's written, but move it the other way when it's adjusted.

@@ -1,0 +1,93 @@
+// Chooses how to split a case, when a loop's trades can't agree on one build.
+//
+// Only the number of cases depends on this choice. Perks that have the same effects are only ever
+// counted, since it makes no difference to a trade which of them it has.
+import big { Integer }
+import ./cases { Case, Quota, Threshold, held }
+import ./game { Game }
+import ./profit { Trade, perks_pushing }
+
+// A trade that a loop makes, and how many times.
+pub data Use { trade: Trade, times: Integer }
+
+// A loop in a case, whose trades may each have a different build.
+pub data Dispute { case: Case, uses: List<Use> }
+
+// Returns a legal build with as many perks of each kind as any of the trades has, if it finds one.
+pub fn Dispute.joint_build(self, game: Game) -> List<Size>? {
+  var build = List<Size>()
+  for use in @uses {
+    for perk in use.trade.build {
+      kind = game.perks[perk].kind
+      if held(kind, build) >= held(kind, use.trade.build) { continue }
+      spare = try ([perk] + kind).first_where(each => {
+        not build.has(each) and not @case.skipped.has(each) and not has_rival(game, each, build)
+      })
+
+      build.push(spare)
+    }
+  }
+
+  build.sorted()
+}
+
+fn has_rival(game: Game, perk: Size, build: [Size]) -> Bool {
+  game.perks[perk].rivals.any(rival => build.has(rival))
+}
+
+// Returns the first split that spoils a trade in both halves.
+pub fn Dispute.best_split(self, game: Game) -> Threshold {
+  thresholds = @disagreements(game)
+  thresholds.first_where(each => @is_spoiled(game, each.met()) and @is_spoiled(game, each.missed()))
+    // If there's none, the trades only differ over like perks.
+    else thresholds.max_by(each => each.perks.size)
+    else panic("trades that have as many perks of each kind can all be played by one build")
+}
+
+// Returns thresholds that some of the trades meet and some miss, so neither half is empty.
+fn Dispute.disagreements(self, game: Game) -> List<Threshold> {
+  perks = Set.of(@uses.flat_map(use => use.trade.build))
+  var thresholds = List<Threshold>()
+  for kind in Set.of(perks.map(perk => game.perks[perk].kind)).keys().sorted() {
+    counts = Set.of(@uses.map(use => held(kind, use.trade.build))).keys().sorted()
+    for at in 1..counts.size {
+      thresholds.push(Threshold { perks: kind, least: (counts[at - 1] + counts[at] + 1) / 2 })
+    }
+  }
+
+  thresholds
+}
+
+fn Dispute.is_spoiled(self, game: Game, quota: Quota) -> Bool {
+  @uses.any(use => refit(game, @case, use.trade, quota) is none)
+}
+
+// Returns the trade with a build that meets the quota, or none if that would spoil it.
+pub fn refit(game: Game, case: Case, trade: Trade, quota: Quota) -> Trade? {
+  (action, before) = (game.actions[trade.action], trade.build)
+  if quota.allows(before) { return trade }
+  build = nearest_build(game, case, before, quota)
+  (helpful, harmful) = (perks_pushing(action, 1), perks_pushing(action, -1))
+  is_spoiled = not quota.allows(build)
+    or build.any(perk => harmful.has(perk) and not before.has(perk))
+    or before.any(perk => not build.has(perk) and (helpful.has(perk) or not quota.perks.has(perk)))
+
+  if is_spoiled { none } else { Trade { action: trade.action, build } }
+}
+
+// Adds or drops perks to meet the quota. Where it has to, it drops their rivals too.
+fn nearest_build(game: Game, case: Case, take build: List<Size>, quota: Quota) -> List<Size> {
+  var count = held(quota.perks, build)
+  for perk in quota.perks.sorted_by(each => has_rival(game, each, build)) {
+    if count > quota.most and build.find(perk) is some(at) {
+      _ = build.remove(at)
+      count -= 1
+    } else if count < quota.least and not build.has(perk) and not case.skipped.has(perk) {
+      build.retain(other => not game.perks[perk].rivals.has(other))
+      build.push(perk)
+      count += 1
+    }
+  }
+
+  build
+}
