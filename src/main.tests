@@ -722,3 +722,36 @@ test "28 ranks of a perk are fixed at once, and make at most 29 cases" with scen
     expect verdict.exit_code == 0 and verdict.stdout.count("\nCase ") <= 29
   })
 }
+
+// Twenty small choices between buying and selling.
+fn small_pairs() -> Text {
+  List
+    .filled_by(20, at => {
+      "perk B{at}: buy costs -1%\nperk S{at}: sell yields +1%\nexclusive B{at}, S{at}\n"
+    })
+    .join("")
+}
+
+const big_pair =
+  "perk Buyer: buy costs -40%\nperk Seller: sell yields +70%\nexclusive Buyer, Seller\n"
+
+test "one big choice makes 2 cases, before or after twenty small ones" with scenarios {
+  input = shop(330) + each(big_pair + small_pairs(), small_pairs() + big_pair)
+  stdout = """
+    No loop exists. No action makes a profit under these values, in gold.
+    They depend on the player's perks. Every legal choice falls in one of 2 cases.
+
+    Case 1, without Buyer:
+      gold    1
+      x0    627
+
+    Case 2, with Buyer: as case 1, but
+      x0  396
+
+    """
+
+  with_tool(() => {
+    expect run_command("", input) == CommandResult { stdout }
+    expect run_command("--print-fixed", input) == CommandResult { stdout: input }
+  })
+}
