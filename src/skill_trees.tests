@@ -110,3 +110,67 @@ test "ranks of one perk make no more cases than there are numbers of them" {
   expect fixed(smithy.written(999, seed)) == smithy.written(price, seed)
   expect case_count(smithy.written(price, seed)) <= smithy.ranks + 1
 }
+
+// A choice between cheaper purchases and dearer sales, in hundredths of a percent. It's about one
+// good, or all of them.
+data Pair { good: Int?, discount: Int, bonus: Int }
+
+fn Pair.lines(self, number: Int) -> List<Text> {
+  good = @good.map(at => " good {at}") else ""
+  (discount, bonus) = (percent_text(@discount), percent_text(@bonus))
+  [
+    "perk Buyer {number}: buy{good} costs -{discount}",
+    "perk Seller {number}: sell{good} yields +{bonus}",
+    "exclusive Buyer {number}, Seller {number}",
+  ]
+}
+
+fn percent_text(hundredths: Int) -> Text { "{hundredths / 100}.{(hundredths % 100).zero_pad(2)}%" }
+
+// Returns the most that a good can sell for, if a player may have all the perks but the first
+// pair's two together.
+fn highest_price(pairs: [Pair], good: Int, cost: Int) -> Int {
+  own = pairs.filter(pair => (pair.good else good) == good)
+  (paid, got) = (10_000 - own.sum(pair => pair.discount), 10_000 + own.sum(pair => pair.bonus))
+  if (pairs[0].good else good) != good { return cost * paid / got }
+  min(cost * paid / (got - pairs[0].bonus), cost * (paid + pairs[0].discount) / got)
+}
+
+test "a game that one choice settles has 2 cases, in any order of its lines" {
+  var rng = random.new(each(0..12)), pairs = List<Pair>()
+  goods = 8
+  match each("small pairs", "big pair for one good", "larger pairs for each good") {
+    "larger pairs for each good" => {
+      pairs.push(Pair {
+        good: none,
+        discount: rng.between(900, 1100),
+        bonus: rng.between(1300, 1500),
+      })
+
+      for good in 0..goods {
+        pairs.push(Pair { good, discount: rng.between(1500, 2000), bonus: rng.between(2000, 3000) })
+      }
+    }
+    kind => {
+      good: Int? = if kind == "small pairs" { none } else { rng.below(goods) }
+      pairs.push(Pair { good, discount: rng.between(3000, 4000), bonus: rng.between(5000, 7000) })
+      for _ in 0..20 {
+        pairs.push(Pair { good: none, discount: rng.between(10, 100), bonus: rng.between(10, 100) })
+      }
+    }
+  }
+
+  var lines = List<Text>()
+  for number, pair in pairs { lines.append(pair.lines(number)) }
+  for good in 0..goods {
+    cost = rng.between(100, 5000)
+    lines.extend([
+      "items good {good}",
+      "buy good {good}: {cost} gold -> 1 good {good}",
+      "sell good {good}: 1 good {good} -> {highest_price(pairs, good, cost)} gold",
+    ])
+  }
+
+  rng.shuffle(edit lines)
+  expect case_count("items gold\n{lines.join("\n")}") == 2
+}

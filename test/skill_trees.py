@@ -44,6 +44,14 @@ def with_forks(world, count, small):
     return world
 
 
+def with_pairs(world, count, discount, bonus):
+    """Adds choices between 1% off purchases and 1% on sales, and then one such choice that's larger."""
+    for n, (less, more) in enumerate([(1, 1)] * count + [(discount, bonus)]):
+        world.perks |= {f"Buyer{n}": [("buy", None, "costs", -less)], f"Seller{n}": [("sell", None, "yields", more)]}
+        world.groups.append([f"Buyer{n}", f"Seller{n}"])
+    return world
+
+
 def with_ranks(world, name, count, *effects):
     world.perks |= {f"{name}{n}": list(effects) for n in range(count)}
     return world
@@ -122,3 +130,7 @@ if __name__ == "__main__":
     run("ranks", with_ranks(workshop(), "L", 28, ("craft", None, "yields", 6), ("craft", None, "costs", 5)), 29)
     dear = with_ranks(shop(300, 120), "L", 28, ("sell", None, "yields", 5), ("buy", None, "costs", 4))
     run("ranks with a catch elsewhere", dear, 29)
+    pairs = with_pairs(shop(300, 33), 20, 40, 70)
+    assert audit(pairs, output_of(pairs.text(), [], 0)) == 2
+    run("pairs", with_pairs(shop(300, 90), 20, 40, 70), 10)
+    run("pairs among recipes", with_pairs(workshop(), 11, 25, 35), 24)
