@@ -4,14 +4,14 @@
 // counted, since it makes no difference to a trade which of them it has.
 import big { Integer }
 import ./cases { Case, Quota, Threshold, held }
-import ./game { Game }
+import ./game { Game, Side }
 import ./profit { Trade, perks_pushing }
 
 // A trade that a loop makes, and how many times.
 pub data Use { trade: Trade, times: Integer }
 
-// A loop in a case, whose trades may each have a different build.
-pub data Dispute { case: Case, uses: List<Use> }
+// A loop in a case, and values under which it makes a profit.
+pub data Dispute { case: Case, uses: List<Use>, values: List<Integer> }
 
 // Returns a legal build with as many perks of each kind as any of the trades has, if it finds one.
 pub fn Dispute.joint_build(self, game: Game) -> List<Size>? {
@@ -35,13 +35,15 @@ fn has_rival(game: Game, perk: Size, build: [Size]) -> Bool {
   game.perks[perk].rivals.any(rival => build.has(rival))
 }
 
-// Returns the first split that spoils a trade in both halves.
+// Returns the split that comes closest to closing the loop in both halves. If several close it, the
+// one that bears on the most actions is the likeliest to close other loops too. The order of the
+// perks only breaks a tie.
 pub fn Dispute.best_split(self, game: Game) -> Threshold {
-  thresholds = @disagreements(game)
-  thresholds.first_where(each => @is_spoiled(game, each.met()) and @is_spoiled(game, each.missed()))
-    // If there's none, the trades only differ over like perks.
-    else thresholds.max_by(each => each.perks.size)
-    else panic("trades that have as many perks of each kind can all be played by one build")
+  @disagreements(game).max_by(threshold => match @effect_of(game, threshold) {
+    some(share) => (min(share, 1.0), reach(game, threshold.perks), share)
+    // If no split spoils a trade in both halves, the trades only differ over like perks.
+    none => (-1.0, threshold.perks.size, 0.0)
+  }) else panic("trades that have as many perks of each kind can all be played by one build")
 }
 
 // Returns thresholds that some of the trades meet and some miss, so neither half is empty.
@@ -58,8 +60,48 @@ fn Dispute.disagreements(self, game: Game) -> List<Threshold> {
   thresholds
 }
 
-fn Dispute.is_spoiled(self, game: Game, quota: Quota) -> Bool {
-  @uses.any(use => refit(game, @case, use.trade, quota) is none)
+// Estimates the share of its profit that the loop loses, in the half where it loses less. Returns
+// none if a half spoils no trade.
+fn Dispute.effect_of(self, game: Game, threshold: Threshold) -> F64? {
+  min(try @loss_within(game, threshold.met()), try @loss_within(game, threshold.missed()))
+}
+
+fn Dispute.loss_within(self, game: Game, quota: Quota) -> F64? {
+  spoiled = @uses.filter(use => refit(game, @case, use.trade, quota) is none)
+  if spoiled.is_empty() { return none }
+
+  moved = spoiled.map(use => Use {
+    trade: Trade { ..use.trade, build: nearest_build(game, @case, use.trade.build, quota) },
+    times: use.times,
+  })
+
+  loss = @profit(game, spoiled).sub(@profit(game, moved))
+  if loss.sign() <= 0 { return 0.0 }
+  loss.divide_to_float(@profit(game, @uses)) else F64.infinity()
+}
+
+fn Dispute.profit(self, game: Game, uses: [Use]) -> Integer {
+  var sum = Integer.from_int(0)
+  for use in uses {
+    action = game.actions[use.trade.action]
+    for item in action.items() {
+      sum = sum.add(@values[item].mul(action.gain(item, use.trade.build)).mul(use.times))
+    }
+  }
+
+  sum
+}
+
+// Returns how many actions are changed by the perks or their rivals.
+fn reach(game: Game, perks: [Size]) -> Size {
+  var is_involved = List.filled(game.perks.size, false)
+  for perk in perks {
+    for each in game.perks[perk].rivals + [perk] { is_involved[each] = true }
+  }
+
+  game.actions.count(action => Side.all.any(side => {
+    action.amounts(side).any(amount => amount.changes.any(change => is_involved[change.perk]))
+  }))
 }
 
 // Returns the trade with a build that meets the quota, or none if that would spoil it.

@@ -45,7 +45,7 @@ test "a printed verdict stands up in the model" (seed: u64) { _ = try_toy(draw_t
 test "the model's games reach every kind of verdict" {
   set_time_limit(120s)
   var kinds = Map<Text, Int>()
-  for seed in 0..3000 { kinds.increment(try_toy(draw_toy(u64(seed)), u64(seed))) }
+  for seed in 0..6000 { kinds.increment(try_toy(draw_toy(u64(seed)), u64(seed))) }
   expect kinds.size == 6 and kinds.all((_, count) => count >= 50)
 }
 

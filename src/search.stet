@@ -234,7 +234,7 @@ fn Branch.follow_mix(self, game: Game, mix: Vector) -> Answer {
     times: entry.number,
   })
 
-  dispute = Dispute { case: @case, uses }
+  dispute = Dispute { case: @case, uses, values: @solver.values() }
   if dispute.joint_build(game) is some(build) {
     steps = steps_of(game, uses)
     if makes_loop(game, steps, build) { return :looped(Loop { steps, build }) }

@@ -92,7 +92,16 @@ pub fn Solver.solve(edit self) -> Outcome {
     @pivot(variable, leaving, rates)
   }
 
-  :values(@duals.entries[..@rows.size].map(entry => entry.number))
+  :values(@values())
+}
+
+// Returns the values that the solver has reached. Under them, a mix that it has just found makes a
+// profit, though they needn't be positive.
+pub fn Solver.values(self) -> List<Integer> {
+  var values = List.filled(@rows.size + 1, Integer.from_int(0))
+  for entry in @duals.entries { values[entry.at] = entry.number }
+  values.truncate(@rows.size)
+  values
 }
 
 // The variable's coefficients in "stock - gains = 1" for each item, and then minus its weight in
