@@ -9,6 +9,9 @@ import ./game { Action, Amount, Change, Game, exact_change }
 import ./profit { Prospect, are_positive, never_profits }
 import ./tradeoffs { profit_at, terms_of, terms_profit }
 
+// If no perk has a rival or is like another, a search that knows the values beats a longer list.
+const max_unrelated_choices = 256
+
 // The unbeaten choices in a case, or none if there are too many. A gauge is a term with a base of
 // 1, which has just the percentages of some real terms, or just their whole items.
 pub data Shortlist { gauges: List<Term>, choices: List<Choice>? }
@@ -69,12 +72,16 @@ fn Shortlist.new(game: Game, gauges: [Term], case: Case) -> Shortlist {
   claim result.is_complete(game, case)
 
   var frontier = Frontier(game, gauges, case)
+  are_unrelated = frontier.waiting.all(
+    perk => game.perks[perk].rivals.is_empty() and game.perks[perk].kind.size == 1
+  )
+  limit = if are_unrelated { max_unrelated_choices } else { max_choices }
   while not frontier.waiting.is_empty() {
     invariant every build: List<Size> {
       if case.covers(game, build) { frontier.covers(game, gauges, build) }
     }
 
-    if frontier.choices.size > max_choices { return Shortlist { gauges, choices: none } }
+    if frontier.choices.size > limit { return Shortlist { gauges, choices: none } }
     frontier.advance(game, gauges)
   }
 
