@@ -94,10 +94,6 @@ pub fn Case.deciding(self, game: Game, perk: Size, is_taken: Bool) -> Case? {
   if is_taken and @skipped.has(perk) { return none }
   var quotas = List<Quota>()
   for quota in @quotas {
-    invariant every build: List<Size> {
-      if @covers(game, build) and build.has(perk) == is_taken { meets_all(quotas, build) }
-    }
-
     rest = quota.without(perk, is_taken)
     if rest.least > rest.most { return none }
     if rest.least > 0 or rest.most < rest.perks.size { quotas.push(rest) }

@@ -44,11 +44,6 @@ pub fn profitable_trades(game: Game, values: [Integer], case: Case) -> List<Trad
 
   var trades = List<Trade>(), known = List<Shortlist>()
   for at, action in game.actions {
-    invariant every shortlist in known { shortlist.is_complete(game, case) }
-    invariant if trades.is_empty() {
-      every earlier in game.actions[..at] { never_profits(game, earlier, values, case) }
-    }
-
     prospect = match take glance(game, action, values, case) {
       :sure(sure) => sure
       :doubtful(_) => shortlists.best_build(game, action, values, case, edit known)

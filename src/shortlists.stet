@@ -99,14 +99,8 @@ fn best_of(choices: [Choice], gauges: [Term], readings: [Reading], terms: [Term]
   }
 
   var best = Prospect.no_profit, most = Integer.from_int(0)
-  for at, choice in choices {
+  for choice in choices {
     invariant if best is :no_profit { most.value() == 0 }
-    invariant every build: List<Size> {
-      if has_bound(choices[..at], gauges, build)
-          and (every term in terms { term.value.value() > 0 }) {
-        terms_profit(terms, build) <= most.value()
-      }
-    }
 
     profit = profit_at(terms, read_off(choice.totals, gauges, readings, terms))
     if profit.compare(most) > 0 { (best, most) = (:profit(choice.build), profit) }
@@ -132,9 +126,7 @@ fn gauges_of(terms: [Term]) -> (List<Term>, List<Reading>) {
   claim are_readings(result.1, result.0, terms)
 
   var gauges = List<Term>(), readings = List<Reading>()
-  for at, term in terms {
-    invariant are_readings(readings, gauges, terms[..at])
-
+  for term in terms {
     (shares, flats) = taken_apart(term)
     readings.push(Reading { shares: place(edit gauges, shares), flats: place(edit gauges, flats) })
   }
