@@ -68,6 +68,17 @@ Without its `exclusive` line, it has a loop:
 
 It shows one exploit at a time. To close every loop in one run, ask for a fix.
 
+**Perks that have the same effects are counted,** since it doesn't matter which of them a player has. If a gem costs 10 and sells for 9, and three ranks each say `sell yields +1; buy costs +1`:
+
+    Case 1, with 0 to 1 of (Rank 1, Rank 2, Rank 3):
+      gold   1
+      gem   10
+
+    Case 2, with 2 to 3 of (Rank 1, Rank 2, Rank 3): as case 1, but
+      gem  12
+
+A player is in such a case if the number of the listed perks that they have is in the range, including both ends. So `3 to 3` means exactly three, and `0 to 0` means none. A heading may have several conditions, and they all have to hold. To check a case by hand, try each number in its range.
+
 ## Fixing a game
 
 Say which amounts you'd give up, by lines of `adjust` and one effect, which is written and matched as a perk's is:
@@ -148,25 +159,33 @@ Neither option writes a file, so send the output to a new one. Giving both is re
 
 **Where the proofs stop.**
 - All of the above is about the game as it was read. Reading it is only tested. That includes telling what kind each line is, which `adjust` line an amount belongs to, and what limit and ending that line gives it.
-- Turning an answer into a report is only tested. A fixed file is checked as it's printed, but only for the game that it describes, and not for its comments, spacing or `adjust` lines.
+- Turning an answer into a report is only tested, and that includes each case's heading. A fixed file is checked as it's printed, but only for the game that it describes, and not for its comments, spacing or `adjust` lines.
 - "No fix is within the limits" rests on the exploit that's shown with it, which is checked, and on the rule about -100% above. Finding the amounts to apply that rule to is only tested.
 - Nothing proves that the search ends, or that its answer passes.
 
 **Only tested.**
 - *That the file means what's described above.* Drawn games use every part of the notation, in shuffled lines. Each amount that's read is compared with a plain model's (src/toy.tests), under every set of perks.
 - *That a mistake is refused, at the right line.* Bad lines are put into drawn games, and one-key slips are tried at every position of a sample. Names made of the notation's own words and marks have to be refused, or to work like any other. A slip in a declaration may be reported at a line that uses the name. One that leaves a valid game, such as a wrong digit, can't be noticed.
-- *That the printed text is true.* For 3,000 drawn games, src/audit.tests reads the report, and replays the exploit or tries every case's fractions in the model. test/open_world.py does so for games of 400 items and 1,200 actions.
+- *That the printed text is true.* For 6,000 drawn games, and 1,500 with like perks, src/audit.tests reads the report, and replays the exploit or tries every case's fractions in the model. test/open_world.py does so for games of 400 items and 1,200 actions.
 - *That a fix is found if there is one, that it ranks first, and that only its numbers differ in the file.* The first two needn't hold with perks past -100%. For 1,000 drawn games, and about as many with `multiples of`, src/fix.tests compares the file with the model's, byte for byte, and sees that one step less of any change leaves a loop. Where there are few choices, it tries them all in order. test/fixes.py audits the reports for games of 300 items.
 - *That a fix is only called impossible if it is.* src/fix.tests draws 600 games with perks near -100%, and holds the report's first line to the model. Where there are few choices, it tries them all.
 - *That the search reaches an answer,* in those same games, and that an exploit is short, in a few examples.
+- *That large skill trees get quick answers with few cases.* src/skill_trees.tests draws groups of rivals, ranks of one perk, and small choices around a decisive one, in shuffled lines. test/skill_trees.py audits such games of 300 items. Nothing shows that a verdict has the fewest cases that it could.
 
 ## Speed
 
-A game with 400 items, 1,200 actions and 40 perks takes about 0.1 s, and one with 3,000 items takes 2 to 5 s. Forty perks that each have a catch on the same actions, such as `craft yields +5%; craft costs +10%`, take from 0.3 s to 3 s in a game of 300 items.
+A game with 400 items, 1,200 actions and 40 perks takes about 0.1 s, and one with 3,000 items takes 2 to 5 s. Forty perks that each have a catch on the same actions, such as `craft yields +5%; craft costs +10%`, take from 0.1 s to 2 s in a game of 300 items.
+
+These skill trees take a fraction of a second in a plain run of 300 items, and 0.5 to 4 s to fix, in any order of their lines:
+- Twenty small either/or choices that are alike, and one big one. In a plain run the small ones needn't be alike, if the big one alone decides the values.
+- Forty groups in which one perk excludes two others, or forty sale bonuses with sixty `exclusive` pairs among them.
+- Forty ranks of one perk with a catch. A perk with n ranks makes at most n + 1 cases by itself.
 
 These kinds of game are slower, and a large one may not finish in practice:
-- Each pair of rival perks that would make a loop together can double the cases of a clean verdict. Nine such pairs in the first game make 512 cases, and take 2.5 s. Twelve take 20 s.
-- So can each perk whose catch is on another action, if the bonuses alone would make a loop. Twenty of `sell yields +10%; buy costs +20%` make 278 cases, and take 9 s.
+- Each pair of rival perks that would make a loop together can double the cases of a clean verdict, unless the pairs are alike. Nine such pairs in the first game make 512 cases, and take 2.5 s. Twelve take 20 s. A fix can leave small pairs in that state: with ten that all differ, it takes 9 s.
+- So can each different perk whose catch is on another action, if the bonuses alone would make a loop. Sixteen that are close to `sell yields +10%; buy costs +20%` make 69 cases, and take 2 s.
+- Near break-even, several perks with many ranks each multiply the cases. A fix with four of eight ranks makes 82 cases, and takes 17 s.
+- One large web of `exclusive` lines is slow where separate groups aren't. With 60 perks and 90 pairs drawn at random, a fix takes 0.5 s, and with 80 and 120 it gave no answer in 40 s.
 - Among many such perks, an exploit is slow to find if it needs just the right choice of many. With thirty pairs, one that needs a perk from two of them takes 0.2 s, from six 7 s, and from eight a minute.
 - Perks with a catch on the same action are slow if nearly every set of them is a different bargain, and none is plainly better than another. With bonuses such as `+3.17%` and penalties of exactly twice that, 24 perks take 1 to 2 s, and 40 gave no answer in 100 s.
 - Recipes with no tiers, where anything is made from anything, make the fractions huge. 600 such recipes take 20 s.

@@ -26,8 +26,7 @@ type Finding = looped(Loop) | valued(Valuation)
 type Branch {
   case: Case,
   solver: Solver,
-  // all that the solver has been told of, in its order, or none once withdrawn
-  trades: List<Trade?>,
+  trades: List<Trade?>,  // in the solver's order, with none for each that it has withdrawn
 }
 
 // What the solver says of a case, without splitting it.
