@@ -1,31 +1,22 @@
 import random
 import ./audit
 import ./report
-import ./toy { Leeway, Toy, perks }
-
-// Returns the mended file, or none if there's no fix.
-fn fixed(file: Str) -> Text? {
-  mended = mend(file, notation.read(file))
-  if mended.verdict is :clean(_) { mended.file.into_text() } else { none }
-}
-
-fn shop(buy: Str, sell: Str, rules: Str = "") -> Text {
-  "items gold, gem\nbuy gem: {buy} gold -> 1 gem\nsell gem: 1 gem -> {sell} gold\n{rules}"
-}
+import ./samples { count_outcomes, fixed, gem_market }
+import ./toy { Leeway, Toy, perks, scale_for }
 
 test "what's listed first is given up first" {
   (sell, buy) = ("adjust sell yields -3\n", "adjust buy costs +4\n")
-  expect fixed(shop("10", "15", sell + buy)) == shop("12", "12", sell + buy)
-  expect fixed(shop("10", "15", buy + sell)) == shop("14", "14", buy + sell)
-  expect fixed(shop("10", "17", buy + sell)) == shop("14", "14", buy + sell)
-  expect fixed(shop("10", "18", buy + sell)) is none
+  expect fixed(gem_market(10, 15, sell + buy)) == gem_market(12, 12, sell + buy)
+  expect fixed(gem_market(10, 15, buy + sell)) == gem_market(14, 14, buy + sell)
+  expect fixed(gem_market(10, 17, buy + sell)) == gem_market(14, 14, buy + sell)
+  expect fixed(gem_market(10, 18, buy + sell)) is none
 }
 
 test "a perk's percentage is of the new number, and is rounded" {
   perk = "perk A: sell yields +50%\n"
-  expect fixed(shop("10", "90", perk)) == shop("10", "7", perk)
-  expect fixed(shop("10", "90", perk + "round yields up"))
-    == shop("10", "6", perk + "round yields up")
+  expect fixed(gem_market(10, 90, perk)) == gem_market(10, 7, perk)
+  expect fixed(gem_market(10, 90, perk + "round yields up"))
+    == gem_market(10, 6, perk + "round yields up")
 }
 
 test "an amount gets its change back when one that outranks it has to change after all" {
@@ -50,64 +41,64 @@ test "an amount gets its change back when one that outranks it has to change aft
 
 test "a fix is exact for numbers of any size" {
   price = "1" + "0".repeat(100)
-  expect fixed(shop(price, "7".repeat(120))) == shop(price, price)
+  expect fixed(gem_market(price, "7".repeat(120))) == gem_market(price, price)
 }
 
 test "a perk past -100% that makes an amount smaller than zero hides no better fix" {
   rules = "perk A: buy yields -150%; sell yields -150%\nperk B: sell yields +1"
-  expect fixed(shop("10", "15", rules)) == shop("10", "9", rules)
+  expect fixed(gem_market(10, 15, rules)) == gem_market(10, 9, rules)
 }
 
 test "a fix is clean even where a larger change helps the player" {
   // With A, a sale yields 20 less its number, so only 10 will do.
   rules = "perk A: sell yields -200%; sell yields +20\nadjust sell yields "
-  expect fixed(shop("10", "15", rules + "-5")) == shop("10", "10", rules + "-5")
-  expect fixed(shop("10", "10", rules + "-6")) == shop("10", "10", rules + "-6")
-  expect fixed(shop("10", "15", rules + "-4")) is none
+  expect fixed(gem_market(10, 15, rules + "-5")) == gem_market(10, 10, rules + "-5")
+  expect fixed(gem_market(10, 10, rules + "-6")) == gem_market(10, 10, rules + "-6")
+  expect fixed(gem_market(10, 15, rules + "-4")) is none
 }
 
 const in_fives = "adjust sell yields -100%; multiples of 5\n"
 
 test "a changed number is round, and one that needn't change stays as it's written" {
-  expect fixed(shop("47", "63", in_fives)) == shop("47", "45", in_fives)
-  expect fixed(shop("47", "48", in_fives)) == shop("47", "45", in_fives)
-  expect fixed(shop("47", "47", in_fives)) == shop("47", "47", in_fives)
-  expect fixed(shop("3", "4", in_fives)) == shop("3", "0", in_fives)
+  expect fixed(gem_market(47, 63, in_fives)) == gem_market(47, 45, in_fives)
+  expect fixed(gem_market(47, 48, in_fives)) == gem_market(47, 45, in_fives)
+  expect fixed(gem_market(47, 47, in_fives)) == gem_market(47, 47, in_fives)
+  expect fixed(gem_market(3, 4, in_fives)) == gem_market(3, 0, in_fives)
 }
 
 test "it's the number in the file that's round, before perks" {
   rules = in_fives + "perk A: sell yields +3"
-  expect fixed(shop("47", "63", rules)) == shop("47", "40", rules)
+  expect fixed(gem_market(47, 63, rules)) == gem_market(47, 40, rules)
 }
 
 test "a later amount's round number can spare an earlier one its change" {
   rules = "adjust sell yields -5; multiples of 2\nadjust buy costs +50; multiples of 25"
-  expect fixed(shop("101", "123", rules)) == shop("125", "123", rules)
-  expect fixed(shop("101", "127", rules)) == shop("125", "124", rules)
+  expect fixed(gem_market(101, 123, rules)) == gem_market(125, 123, rules)
+  expect fixed(gem_market(101, 127, rules)) == gem_market(125, 124, rules)
 }
 
 test "there's no fix if only a number that isn't round would do" {
   rules = "adjust sell yields -{each(4, 7)}; multiples of 5"
-  expect fixed(shop("49", "53", rules)) is none
+  expect fixed(gem_market(49, 53, rules)) is none
 }
 
 test "a unit can be of any size" {
   zeros = "0".repeat(6000)
   rules = "adjust buy costs +9{zeros}; multiples of 2{zeros}"
-  expect fixed(shop("1", "3{zeros}", rules)) == shop("4{zeros}", "3{zeros}", rules)
+  expect fixed(gem_market("1", "3{zeros}", rules)) == gem_market("4{zeros}", "3{zeros}", rules)
 }
 
 test "the check refuses a new number that isn't round" {
-  game = notation.read(shop("47", "63", in_fives))
-  expect passes_check(game, notation.read(shop("47", each("63", "60", "0"), in_fives)))
-  expect not passes_check(game, notation.read(shop("47", each("65", "58", "47"), in_fives)))
+  game = notation.read(gem_market(47, 63, in_fives))
+  expect passes_check(game, notation.read(gem_market(47, each(63, 60, 0), in_fives)))
+  expect not passes_check(game, notation.read(gem_market(47, each(65, 58, 47), in_fives)))
 }
 
 test "the check refuses any other change" {
   rules = "perk A: sell yields +10%\nadjust sell yields -3\ncraft gem: 9 gold -> 0 gem; needs 1 gem"
-  file = shop("10", "15", rules)
+  file = gem_market(10, 15, rules)
   game = notation.read(file)
-  expect passes_check(game, notation.read(shop("10", each("12", "15"), rules)))
+  expect passes_check(game, notation.read(gem_market(10, each(12, 15), rules)))
 
   (before, after) = each(
     ("15 gold", "11 gold"),
@@ -136,7 +127,7 @@ fn with_changes(take toy: Toy, leeways: [Leeway], steps: [Int]) -> Toy {
   toy
 }
 
-// Tries every change in the ticket's order, in which the last amount is the slowest to move.
+// Tries every change in README.md's order of preference, so the last amount is the slowest to move.
 fn first_fix(toy: Toy, seed: u64, leeways: [Leeway], most: [Int]) -> List<Int>? {
   var steps = most.map(_ => 0)
   while not is_clean(with_changes(toy, leeways, steps), seed) {
@@ -194,24 +185,22 @@ fn try_toy(toy: Toy, seed: u64) -> Text {
   if steps.count(count => count > 0) == 1 { "one change" } else { "more changes" }
 }
 
-fn try_seed(seed: u64) -> Text {
-  try_toy(Toy.adjustable(seed, scale: if seed % 3 == 0 { 1 } else { 8 }), seed)
-}
-
-test "a drawn game gets the fix that the model ranks first" (seed: u64) { _ = try_seed(seed) }
-
-test "the model's games reach every kind of fix" {
-  set_time_limit(120s)
-  var kinds = Map<Text, Int>()
-  for seed in 0..1000 { kinds.increment(try_seed(u64(seed))) }
-  for kind in ["clean", "no fix", "one change", "more changes"] {
-    expect (kinds.get(kind) else 0) >= 50
+fn expect_every_fix(counts: Map<Text, Int>) {
+  for outcome in ["clean", "no fix", "one change", "more changes"] {
+    expect (counts.get(outcome) else 0) >= 50
   }
 }
 
-fn try_with_endings(seed: u64) -> Text {
-  try_toy(Toy.with_endings(seed, scale: if seed % 3 == 0 { 1 } else { 8 }), seed)
+fn try_adjustable(seed: u64) -> Text { try_toy(Toy.adjustable(seed, scale_for(seed)), seed) }
+
+test "a drawn game gets the fix that the model ranks first" (seed: u64) { _ = try_adjustable(seed) }
+
+test "the model's games reach every kind of fix" {
+  set_time_limit(120s)
+  expect_every_fix(count_outcomes(1000, try_adjustable))
 }
+
+fn try_with_endings(seed: u64) -> Text { try_toy(Toy.with_endings(seed, scale_for(seed)), seed) }
 
 test "a drawn game gets the round fix that the model ranks first" (seed: u64) {
   _ = try_with_endings(seed)
@@ -219,15 +208,9 @@ test "a drawn game gets the round fix that the model ranks first" (seed: u64) {
 
 test "the model's games with endings reach every kind of fix" {
   set_time_limit(120s)
-  var kinds = Map<Text, Int>()
-  for seed in 0..1200 {
-    if Toy.with_endings(u64(seed)).adjustments.is_empty() { continue }
-    kinds.increment(try_with_endings(u64(seed)))
-  }
-
-  for kind in ["clean", "no fix", "one change", "more changes"] {
-    expect (kinds.get(kind) else 0) >= 50
-  }
+  expect_every_fix(count_outcomes(1200, seed => {
+    if Toy.with_endings(seed).adjustments.is_empty() { "no ending" } else { try_with_endings(seed) }
+  }))
 }
 
 test "a drawn game with like perks gets the fix that the model ranks first" (seed: u64) {
@@ -290,7 +273,6 @@ test "a fix is only said to be impossible if it is" (seed: u64) { _ = try_refusa
 
 test "the model's games reach both ways of having no fix" {
   set_time_limit(120s)
-  var kinds = Map<Text, Int>()
-  for seed in 0..600 { kinds.increment(try_refusal(u64(seed))) }
-  expect kinds.size == 3 and kinds.all((_, count) => count >= 30)
+  counts = count_outcomes(600, try_refusal)
+  expect counts.size == 3 and counts.all((_, count) => count >= 30)
 }

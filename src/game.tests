@@ -1,4 +1,4 @@
-fn stack(count: Int, item: Size) -> Amount { Amount { item, base: Integer.from_int(count) } }
+import ./samples { stack }
 
 // Ten items. Perk 0 adds 1.5 of them, perk 1 adds 0.4, and perk 2 takes 20 away.
 fn ten(rounding: Rounding, build: [Size]) -> Int? {

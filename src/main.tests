@@ -1,5 +1,6 @@
 // These tests run the real main on a simulated machine.
 import server/scenarios { CommandResult, read_file, run_command, start_command, write_file }
+import ./samples { gem_market }
 
 const jeweler = """
   items gold, ore, ring, anvil
@@ -230,7 +231,7 @@ test "--fix changes nothing in a clean game" with scenarios {
   })
 }
 
-const gem_shop = """
+const trading_post = """
   items gold, gem, pelt
   buy gem: 100 gold -> 1 gem
   sell gem: 1 gem -> 130 gold
@@ -241,7 +242,7 @@ const gem_shop = """
   """
 
 test "--fix lists its changes in the file's order" with scenarios {
-  input = gem_shop + "adjust buy costs +50 gold\n"
+  input = trading_post + "adjust buy costs +50 gold\n"
   stdout = """
     Fix found.
 
@@ -263,7 +264,7 @@ test "--fix lists its changes in the file's order" with scenarios {
 }
 
 test "--fix shows the exploit at the limits if there's no fix" with scenarios {
-  input = gem_shop + "adjust buy costs +10 gold\n"
+  input = trading_post + "adjust buy costs +10 gold\n"
   stdout = """
     No fix is within the limits. With every amount at its limit:
 
@@ -388,18 +389,12 @@ test "--print-fixed prints nothing if there's no fix" with scenarios {
 }
 
 // A gem that sells for 0 sells for 12 to a player with both perks.
-fn gem_shop_with(percent: Str) -> Text {
-  """
-    items gold, gem
-    buy gem: 10 gold -> 1 gem
-    sell gem: 1 gem -> 15 gold
-    perk A: sell yields {percent}; sell yields +6
-    perk B: sell yields {percent}; sell yields +6
-
-    """
+fn with_flat_prices(percent: Str) -> Text {
+  effects = "sell yields {percent}; sell yields +6"
+  gem_market(10, 15, "perk A: {effects}\nperk B: {effects}\n")
 }
 
-const gem_exploit = """
+const flat_price_exploit = """
   Exploit found.
 
   Perks: A, B
@@ -417,12 +412,12 @@ const gem_exploit = """
   """
 
 test "with perks past -100%, a fix isn't said to be impossible" with scenarios {
-  input = gem_shop_with("-60%")
+  input = with_flat_prices("-60%")
   with_tool(() => {
     expect run_command("--fix", input) == CommandResult {
       exit_code: 1,
       stdout: "No fix was found, but a smaller change might do. With every amount at its limit:\n\n"
-        + gem_exploit,
+        + flat_price_exploit,
     }
 
     expect run_command("--print-fixed", input) == CommandResult {
@@ -433,11 +428,11 @@ test "with perks past -100%, a fix isn't said to be impossible" with scenarios {
 }
 
 test "with perks at exactly -100%, no fix is within the limits" with scenarios {
-  input = gem_shop_with("-50%")
+  input = with_flat_prices("-50%")
   with_tool(() => {
     expect run_command("--fix", input) == CommandResult {
       exit_code: 1,
-      stdout: "No fix is within the limits. With every amount at its limit:\n\n{gem_exploit}",
+      stdout: "No fix is within the limits. With every amount at its limit:\n\n{flat_price_exploit}",
     }
 
     expect run_command("--print-fixed", input)
@@ -446,14 +441,7 @@ test "with perks at exactly -100%, no fix is within the limits" with scenarios {
 }
 
 test "a wrong 'adjust' line is refused, with or without an option" with scenarios {
-  input = """
-    items gold, gem
-    buy gem: 5 gold -> 1 gem
-    sell gem: 1 gem -> 4 gold
-    adjust sell yields -1
-    adjust buy costs -10%
-
-    """
+  input = gem_market(5, 4, "adjust sell yields -1\nadjust buy costs -10%\n")
 
   with_tool(() => {
     expect run_command(each("", "--fix", "--print-fixed"), input) == CommandResult {
@@ -504,14 +492,7 @@ test "--fix keeps a changed price round, and leaves the others as written" with 
 }
 
 test "--fix changes an earlier amount less once a later one is round" with scenarios {
-  input = """
-    items gold, gem
-    buy gem: 100 gold -> 1 gem
-    sell gem: 1 gem -> 130 gold
-    adjust sell yields -20
-    adjust buy costs +50; multiples of 25
-
-    """
+  input = gem_market(100, 130, "adjust sell yields -20\nadjust buy costs +50; multiples of 25\n")
 
   stdout = """
     Fix found.
@@ -564,13 +545,7 @@ test "--fix goes by the ending of the line that an amount belongs to" with scena
 }
 
 test "--fix shows the exploit at the limits if no round number is a fix" with scenarios {
-  input = """
-    items gold, gem
-    buy gem: 100 gold -> 1 gem
-    sell gem: 1 gem -> 130 gold
-    adjust sell yields -10; multiples of 5
-
-    """
+  input = gem_market(100, 130, "adjust sell yields -10; multiples of 5\n")
 
   stdout = """
     No fix is within the limits. With every amount at its limit:
@@ -597,14 +572,11 @@ test "--fix shows the exploit at the limits if no round number is a fix" with sc
 }
 
 test "a round fix's limit is the last multiple that it can reach" with scenarios {
-  input = """
-    items gold, gem
-    buy gem: 98 gold -> 1 gem
-    sell gem: 1 gem -> 130 gold
-    adjust sell yields -33; multiples of 5
-    adjust buy costs +1; multiples of 5
-
-    """
+  input = gem_market(
+    98,
+    130,
+    "adjust sell yields -33; multiples of 5\nadjust buy costs +1; multiples of 5\n",
+  )
 
   with_tool(() => {
     report = run_command("--fix", input)
@@ -616,7 +588,7 @@ test "a round fix's limit is the last multiple that it can reach" with scenarios
   })
 }
 
-fn gem_stall(gem: Int, pebble: Int) -> Text {
+fn pebble_stall(gem: Int, pebble: Int) -> Text {
   [
     "items gold, gem, pebble",
     "buy gem: 48 gold -> 1 gem",
@@ -631,19 +603,13 @@ fn gem_stall(gem: Int, pebble: Int) -> Text {
 
 test "--print-fixed writes round numbers, and leaves the ending as it was" with scenarios {
   with_tool(() => {
-    write_file("game.txt", gem_stall(55, 4))
-    expect run_command("--print-fixed game.txt") == CommandResult { stdout: gem_stall(45, 0) }
+    write_file("game.txt", pebble_stall(55, 4))
+    expect run_command("--print-fixed game.txt") == CommandResult { stdout: pebble_stall(45, 0) }
   })
 }
 
 test "a plain run ignores an ending" with scenarios {
-  input = """
-    items gold, gem
-    buy gem: 10 gold -> 1 gem
-    sell gem: 1 gem -> 12 gold
-    adjust sell yields -100%; multiples of 5
-
-    """
+  input = gem_market(10, 12, "adjust sell yields -100%; multiples of 5\n")
 
   stdout = """
     Exploit found.
@@ -668,7 +634,6 @@ test "a plain run ignores an ending" with scenarios {
 }
 
 test "a wrong ending is refused, with or without an option" with scenarios {
-  shop = "items gold, gem\nbuy gem: 10 gold -> 1 gem\nsell gem: 1 gem -> 12 gold\n"
   (line, rules) = each(
     (4, "adjust sell yields -100%; multiples of 0\n"),
     (5, "adjust buy costs +10; multiples of 5\nadjust sell yields -100%; multiples of 2.5\n"),
@@ -678,13 +643,9 @@ test "a wrong ending is refused, with or without an option" with scenarios {
     + "with a whole number that's at least 1\n"
 
   with_tool(() => {
-    expect run_command(each("", "--fix", "--print-fixed"), input: shop + rules)
+    expect run_command(each("", "--fix", "--print-fixed"), input: gem_market(10, 12, rules))
       == CommandResult { exit_code: 2, stderr }
   })
-}
-
-fn shop(price: Int) -> Text {
-  "items gold\nitems x0\nbuy x0: 1000 gold -> 1 x0\nsell x0: 1 x0 -> {price} gold\n"
 }
 
 // Each group is a choice of one large bonus, or both of two small ones.
@@ -699,9 +660,9 @@ fn forks(groups: Int) -> Text {
 
 test "forty perks that each exclude two others are fixed at once" with scenarios {
   with_tool(() => {
-    expect run_command("--print-fixed", input: shop(900) + forks(40))
-      == CommandResult { stdout: shop(454) + forks(40) }
-    expect run_command("", input: shop(561) + forks(26)).stdout
+    expect run_command("--print-fixed", input: gem_market(1000, 900) + forks(40))
+      == CommandResult { stdout: gem_market(1000, 454) + forks(40) }
+    expect run_command("", input: gem_market(1000, 561) + forks(26)).stdout
       .contains("They hold for every legal choice of perks.")
   })
 }
@@ -736,17 +697,17 @@ const big_pair =
   "perk Buyer: buy costs -40%\nperk Seller: sell yields +70%\nexclusive Buyer, Seller\n"
 
 test "one big choice makes 2 cases, before or after twenty small ones" with scenarios {
-  input = shop(330) + each(big_pair + small_pairs(), small_pairs() + big_pair)
+  input = gem_market(1000, 330) + each(big_pair + small_pairs(), small_pairs() + big_pair)
   stdout = """
     No loop exists. No action makes a profit under these values, in gold.
     They depend on the player's perks. Every legal choice falls in one of 2 cases.
 
     Case 1, without Buyer:
       gold    1
-      x0    627
+      gem   627
 
     Case 2, with Buyer: as case 1, but
-      x0  396
+      gem  396
 
     """
 

@@ -1,8 +1,5 @@
+import ./samples { stack }
 import ./toy { Counts, Toy, Trade, all_builds }
-
-fn stack(count: Int, item: Size, rounding: Rounding = :down) -> Amount {
-  Amount { item, base: Integer.from_int(count), rounding }
-}
 
 // Returns the message for lines that come after two good ones.
 fn refusal(lines: Str) -> Text {
@@ -83,7 +80,7 @@ test "a file with no actions or no items isn't called clean" {
   }
 }
 
-const market = """
+const axe_dealer = """
   items gold, gem, axe
   tags weapons
   sell axe [weapons]: 1 axe -> 10 gold, 2 gem
@@ -92,9 +89,9 @@ const market = """
 
   """
 
-// Returns every amount in the market, for a player who has all the perks on these lines.
+// Returns every amount in the axe dealer's game, for a player who has all the perks on these lines.
 fn counts_with(lines: Str) -> Text {
-  game = read(market + lines)
+  game = read(axe_dealer + lines)
   build = List.filled_by(game.perks.size, perk => Size(perk))
   game.actions
     .map(action => {
@@ -126,7 +123,7 @@ test "rounding is against the player unless the file says otherwise" {
 
 test "each perk on an 'exclusive' line excludes all the others" {
   perks = ["A", "B", "C", "D"].map(name => "perk {name}: sell yields +1\n").join("")
-  game = read("{market}exclusive A, B, C\nexclusive D, A\nexclusive B, A\n{perks}")
+  game = read("{axe_dealer}exclusive A, B, C\nexclusive D, A\nexclusive B, A\n{perks}")
   expect "{game.perks.map(perk => perk.rivals)}" == "[[1, 2, 3], [0, 2], [0, 1], [0]]"
 }
 
@@ -150,7 +147,7 @@ test "rivals' changes end up side by side" {
   perks = ["A", "B", "C", "D"]
     .map(name => "perk {name}: sell gem yields +1; sell gem costs +1\n")
     .join("")
-  sale = read("{market}{perks}exclusive A, C\nexclusive B, D").actions[1]
+  sale = read("{axe_dealer}{perks}exclusive A, C\nexclusive B, D").actions[1]
   for amount in sale.costs + sale.yields {
     expect "{amount.changes.map(change => change.perk)}" == "[0, 2, 1, 3]"
   }
@@ -218,9 +215,10 @@ test "a drawn game is read as the model means it" (seed: u64) {
   expect_to_read_as_modeled(seed, each(1, 1_000_000))
 }
 
-// Returns each amount of the market that a fix may change, by rank, as its line and its limit.
+// Returns each amount of the axe dealer's that a fix may change, by rank, as its line and its
+// limit.
 fn limits_with(lines: Str) -> Text {
-  read(market + lines).allowances.map(each => "{each.line}: {each.limit}").join(", ")
+  read(axe_dealer + lines).allowances.map(each => "{each.line}: {each.limit}").join(", ")
 }
 
 test "with no 'adjust' line, whatever a sale yields may fall to zero" {

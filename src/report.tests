@@ -1,18 +1,16 @@
 import ./audit
 import ./cases { Threshold }
 import ./notation
+import ./samples { count_outcomes, gem_market, having }
 import ./search
-import ./toy { Toy }
+import ./toy { Toy, scale_for }
 
 fn report_on(text: Str) -> Text {
   game = notation.read(text)
   write(game, search.judge(game))
 }
 
-// Rounding decides a game with small counts, and percentages decide one with larger counts.
-fn draw_toy(seed: u64) -> Toy {
-  Toy(seed, scale: if seed % 3 == 0 { 1 } else { 8 })
-}
+fn draw_toy(seed: u64) -> Toy { Toy(seed, scale_for(seed)) }
 
 // Holds the printed verdict to the model, and returns what kind it was.
 fn try_toy(toy: Toy, seed: u64) -> Text {
@@ -44,9 +42,8 @@ test "a printed verdict stands up in the model" (seed: u64) { _ = try_toy(draw_t
 
 test "the model's games reach every kind of verdict" {
   set_time_limit(120s)
-  var kinds = Map<Text, Int>()
-  for seed in 0..6000 { kinds.increment(try_toy(draw_toy(u64(seed)), u64(seed))) }
-  expect kinds.size == 6 and kinds.all((_, count) => count >= 50)
+  counts = count_outcomes(6000, seed => try_toy(draw_toy(seed), seed))
+  expect counts.size == 6 and counts.all((_, count) => count >= 50)
 }
 
 test "a printed verdict that may count perks stands up in the model" (seed: u64) {
@@ -64,8 +61,6 @@ test "the model's games with like perks often have cases that count them" {
 
   expect counted >= 100
 }
-
-fn having(perk: Size) -> Threshold { Threshold { perks: [perk], least: 1 } }
 
 test "a later case lists how it differs from the first, and not from the one before" {
   game = notation.read("""
@@ -125,18 +120,16 @@ test "a heading counts like perks once, however often they were split" {
   ]
 }
 
-const gem_shop = "items gold, gem\nbuy gem: 10 gold -> 1 gem\n"
-
 test "an exploit that needs a perk named 'none' doesn't say that it needs no perks" {
-  report = report_on(gem_shop + "sell gem: 1 gem -> 8 gold\nperk none: sell yields +5")
+  report = report_on(gem_market(10, 8, "perk none: sell yields +5"))
   expect report.starts_with("Exploit found.") and not report.lines().has("Perks: none")
 }
 
 test "an exploit with a perk never reads like one without, whatever the perk's name" {
-  without = report_on(gem_shop + "sell gem: 1 gem -> 13 gold")
+  without = report_on(gem_market(10, 13))
   for phrase in without.split_in(ascii_set("\n:,[]>")) {
     if phrase.is_blank() { continue }
-    with_perk = report_on(gem_shop + "sell gem: 1 gem -> 8 gold\nperk {phrase}: sell yields +5")
+    with_perk = report_on(gem_market(10, 8, "perk {phrase}: sell yields +5"))
     expect with_perk.starts_with("Exploit found.") and with_perk != without
   }
 }
@@ -150,7 +143,7 @@ test "a value that's too large for a float is still printed exactly" {
 
 test "a margin of one in 10^400 is printed as an exploit, and breaking even isn't" {
   price = "1" + "0".repeat(400)
-  market = "items gold, gem\nbuy gem: {price} gold -> 1 gem\nsell gem: 1 gem -> {price} gold\n"
+  market = gem_market(price, price)
   expect report_on(market).starts_with("No loop exists.")
 
   report = report_on(market + "perk Haggler: sell yields +1")

@@ -1,5 +1,6 @@
 import random
 import ./notation
+import ./samples { gem_market }
 
 // Sums up a verdict as the exploit's perks, or as the number of tables of values.
 fn summary(text: Str) -> Text {
@@ -17,49 +18,48 @@ fn table_count(valuation: Valuation) -> Int {
   }
 }
 
-const market = "items gold, gem\nbuy gem: 10 gold -> 1 gem\nsell gem: 1 gem -> 8 gold\n"
-
 test "a loop may need two perks, and is gone if they exclude each other" {
   perks = "perk A: buy costs -2\nperk B: sell yields +2\n"
-  expect summary(market) == "clean 1"
-  expect summary(market + perks) == "exploit [A, B]"
-  expect summary(market + perks + "exclusive A, B") == "clean 2"
+  expect summary(gem_market(10, 8)) == "clean 1"
+  expect summary(gem_market(10, 8) + perks) == "exploit [A, B]"
+  expect summary(gem_market(10, 8) + perks + "exclusive A, B") == "clean 2"
 }
 
 test "rivals on the same action need only one table" {
-  expect summary(market + "perk A: sell yields +2\nperk B: sell yields +2\nexclusive A, B")
-    == "clean 1"
+  expect summary(
+    gem_market(10, 8) + "perk A: sell yields +2\nperk B: sell yields +2\nexclusive A, B"
+  ) == "clean 1"
 }
 
 test "a perk's penalty counts on another action too" {
-  expect summary(market + "perk A: sell yields +5; buy costs +3") == "clean 2"
-  expect summary(market + "perk A: sell yields +5; buy costs +2") == "exploit [A]"
+  expect summary(gem_market(10, 8) + "perk A: sell yields +5; buy costs +3") == "clean 2"
+  expect summary(gem_market(10, 8) + "perk A: sell yields +5; buy costs +2") == "exploit [A]"
 }
 
 test "perks that share a rival can be combined" {
   perks = "perk A: sell yields +2\nperk B: buy costs -2\nperk C: sell yields +1\n"
-  expect summary(market + perks + "exclusive A, B\nexclusive A, C") == "exploit [B, C]"
+  expect summary(gem_market(10, 8) + perks + "exclusive A, B\nexclusive A, C") == "exploit [B, C]"
 }
 
 test "an exploit names no perk that it could do without" {
   perks = "perk A: sell yields +1\nperk B: sell yields +3\nperk C: buy yields +0%\n"
-  expect summary(market + perks) == "exploit [B]"
+  expect summary(gem_market(10, 8) + perks) == "exploit [B]"
 
   // With both perks, the loop sells two gems for each one that it pays for. B alone is enough, but
   // only in other proportions.
   doubled = "perk A: buy yields +1; buy costs +7\nperk B: sell yields +3\n"
-  expect summary(market + doubled) == "exploit [B]"
+  expect summary(gem_market(10, 8) + doubled) == "exploit [B]"
 }
 
 test "rounding alone can make a loop" {
   perk = "perk A: sell yields +26%\n"
-  expect summary(market + perk) == "clean 1"
-  expect summary(market + perk + "round yields up") == "exploit [A]"
+  expect summary(gem_market(10, 8) + perk) == "clean 1"
+  expect summary(gem_market(10, 8) + perk + "round yields up") == "exploit [A]"
 }
 
 test "something for nothing is a loop, and nothing for nothing isn't" {
-  expect summary(market + "craft gem: nothing -> 1 gem") == "exploit []"
-  expect summary(market + "craft air: nothing -> nothing") == "clean 1"
+  expect summary(gem_market(10, 8) + "craft gem: nothing -> 1 gem") == "exploit []"
+  expect summary(gem_market(10, 8) + "craft air: nothing -> nothing") == "clean 1"
 }
 
 // A relic that a pair of rivals would trade at a profit together. Each such pair doubles the cases.
@@ -76,7 +76,7 @@ fn dilemma(number: Int) -> List<Text> {
 
 test "a loop of two steps is found among thirty pairs of rivals" {
   lines = List.filled_by(30, number => dilemma(number).join("\n"))
-  text = "{market}{lines.join("\n")}\nperk Z: buy relic 0 costs -9\nexclusive Z, Buyer 0"
+  text = "{gem_market(10, 8)}{lines.join("\n")}\nperk Z: buy relic 0 costs -9\nexclusive Z, Buyer 0"
   expect summary(text) == "exploit [Seller 0, Z]"
 }
 
@@ -100,7 +100,7 @@ test "a loop that needs a few perks is found, whichever rivals they have" {
   ])
 
   rng.shuffle(edit lines)
-  game = notation.read(market + lines.join("\n"))
+  game = notation.read(gem_market(10, 8) + lines.join("\n"))
   expect judge(game) is :exploit(exploit)
     and Set.of(exploit.build.map(perk => game.perks[perk].name)) == Set.of(needed + ["Fence"])
 }

@@ -1,16 +1,10 @@
 // Games with far too many builds to try, whose verdicts are simple all the same. Each has a plain
 // model that knows how it was put together, and has to be answered within a test's usual limit.
 import random
-import ./fix
 import ./notation
 import ./report
+import ./samples { fixed, gem_market }
 import ./search
-
-// Returns the file that --print-fixed would print.
-fn fixed(file: Str) -> Text? {
-  mended = fix.mend(file, notation.read(file))
-  if mended.verdict is :clean(_) { mended.file.into_text() } else { none }
-}
 
 // Returns how many cases a plain run prints for a clean game.
 fn case_count(file: Str) -> Int {
@@ -18,10 +12,6 @@ fn case_count(file: Str) -> Int {
   verdict = search.judge(game)
   expect verdict is :clean(_)
   max(1, report.write(game, verdict).count("\nCase "))
-}
-
-fn shop(price: Int) -> Text {
-  "items gold, gem\nbuy gem: 1000 gold -> 1 gem\nsell gem: 1 gem -> {price} gold\n"
 }
 
 // Adds a few sale bonuses, any two of which may be rivals. Returns the most that a player can have.
@@ -49,7 +39,7 @@ test "groups of rivals don't multiply the work, whatever their shapes and their 
 
   var price = 900
   while price * percent / 100 > 1000 { price -= 1 }
-  expect fixed(shop(900) + lines.join("\n")) == shop(price) + lines.join("\n")
+  expect fixed(gem_market(1000, 900, lines.join("\n"))) == gem_market(1000, price, lines.join("\n"))
 }
 
 // Ore is bought, made into bars and then swords, and sold. Each rank raises what both recipes

@@ -216,6 +216,11 @@ pub fn all_builds() -> List<List<Text>> {
 
 // Drawing a game
 
+// Rounding decides a game with small counts, and percentages decide one with larger counts.
+pub fn scale_for(seed: u64) -> Int {
+  if seed % 3 == 0 { 1 } else { 8 }
+}
+
 // Draws actions that lose a little, so that perks often decide the verdict. They cost a few times
 // `scale` of each ingredient.
 pub fn Toy.new(seed: u64, scale: Int = 1) -> Toy {

@@ -1,21 +1,13 @@
 import ./notation
+import ./samples { gem_market, having }
 
-// A gem is worth 8 gold to a Buyer, and 10 to a Seller.
-const market = """
-  items gold, gem, pebble
-  buy gem: 10 gold -> 1 gem
-  sell gem: 1 gem -> 8 gold
-  perk Buyer: buy costs -2
-  perk Seller: sell yields +2
-
-  """
+// A gem is worth 8 gold to a Buyer, and 10 to a Seller. No action has a pebble.
+const traders = "items pebble\nperk Buyer: buy costs -2\nperk Seller: sell yields +2\n"
 
 fn table_of(values: [Int]) -> Valuation { :values(values.map(value => Integer.from_int(value))) }
 
-fn having(perk: Size) -> Threshold { Threshold { perks: [perk], least: 1 } }
-
 fn passes(valuation: Valuation) -> Bool {
-  valuation.passes_check(notation.read(market + "exclusive Buyer, Seller"))
+  valuation.passes_check(notation.read(gem_market(10, 8, traders + "exclusive Buyer, Seller")))
 }
 
 test "values may depend on a perk" {
@@ -32,18 +24,12 @@ test "no build may be left with a profit" {
 
 test "perks that don't exclude each other have to be covered together" {
   expect not Valuation.split(having(0), table_of([1, 8, 1]), table_of([1, 10, 1]))
-    .passes_check(notation.read(market))
+    .passes_check(notation.read(gem_market(10, 8, traders)))
 }
 
 test "values may depend on how many of some perks a player has" {
-  game = notation.read("""
-    items gold, gem
-    buy gem: 10 gold -> 1 gem
-    sell gem: 1 gem -> 9 gold
-    perk A: buy costs +1; sell yields +1
-    perk B: buy costs +1; sell yields +1
-    perk C: buy costs +1; sell yields +1
-    """)
+  ranks = ["A", "B", "C"].map(name => "perk {name}: buy costs +1; sell yields +1\n")
+  game = notation.read(gem_market(10, 9, ranks.join("")))
 
   // With n perks, a gem has to be worth 9 + n or 10 + n.
   (least, few, many) = (each(0..=4), each(9..=13), each(9..=13))
@@ -59,7 +45,7 @@ test "every item needs a value above zero" {
 }
 
 test "values for one build needn't suit any other" {
-  game = notation.read(market)
+  game = notation.read(gem_market(10, 8, traders))
   expect table_of([1, 8, 1]).rules_out_loops(game, [0])
   expect not table_of([1, 8, 1]).rules_out_loops(game, [1])
   expect not table_of([1, each(7..=11), 1]).rules_out_loops(game, [0, 1])
