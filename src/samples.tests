@@ -10,6 +10,30 @@ pub fn gem_market<Price: Shown>(buy: Price, sell: Price, rules: Str = "") -> Tex
   "items gold, gem\nbuy gem: {buy} gold -> 1 gem\nsell gem: 1 gem -> {sell} gold\n{rules}"
 }
 
+// A clean game with no perks, in which a ring is made from ore.
+pub const jeweler = """
+  items gold, ore, ring, anvil
+  buy ore: 9 gold -> 2 ore
+  craft ring: 3 ore -> 1 ring; needs 1 anvil
+  sell ring: 1 ring -> 12 gold
+
+  """
+
+// A game like that with two perks, which make a loop together.
+pub const ring_shop = """
+  items gold, ore, ring, anvil
+  tags jewelry
+
+  buy ore: 9 gold -> 2 ore
+  craft ring [jewelry]: 3 ore -> 1 ring; needs 1 anvil
+  sell ring [jewelry]: 1 ring -> 12 gold
+  salvage ring: 1 ring -> 1 ore, 2 gold
+
+  perk Haggler: sell [jewelry] yields +10% gold
+  perk Miser: buy costs -1
+
+  """
+
 // An amount that no perk changes.
 pub fn stack(count: Int, item: Size, rounding: Rounding = :down) -> Amount {
   Amount { item, base: Integer.from_int(count), rounding }

@@ -1,6 +1,8 @@
-// Games with far too many builds to try, whose verdicts are simple all the same. Each has a plain
-// model that knows how it was put together, and has to be answered within a test's usual limit.
+// Games with far too many builds to try, whose verdicts are simple all the same. Each has to be
+// answered within a test's usual limit. A drawn one has a plain model that knows how it was made.
 import random
+import server/scenarios { CommandResult, run_command }
+import ./main { with_tool }
 import ./notation
 import ./report
 import ./samples { fixed, gem_market }
@@ -12,6 +14,27 @@ fn case_count(file: Str) -> Int {
   verdict = search.judge(game)
   expect verdict is :clean(_)
   max(1, report.write(game, verdict).count("\nCase "))
+}
+
+// Groups of rivals
+
+// Each group is a choice of one large bonus, or both of two small ones.
+fn forks(groups: Int) -> Text {
+  List
+    .filled_by(groups, at => {
+      "perk A{at}: sell yields +3%\nperk B{at}: sell yields +1%\nperk C{at}: sell yields +1%\n"
+        + "exclusive A{at}, B{at}\nexclusive A{at}, C{at}\n"
+    })
+    .join("")
+}
+
+test "forty perks that each exclude two others are fixed at once" with scenarios {
+  with_tool(() => {
+    expect run_command("--print-fixed", input: gem_market(1000, 900) + forks(40))
+      == CommandResult { stdout: gem_market(1000, 454) + forks(40) }
+    expect run_command("", input: gem_market(1000, 561) + forks(26)).stdout
+      .contains("They hold for every legal choice of perks.")
+  })
 }
 
 // Adds a few sale bonuses, any two of which may be rivals. Returns the most that a player can have.
@@ -40,6 +63,25 @@ test "groups of rivals don't multiply the work, whatever their shapes and their 
   var price = 900
   while price * percent / 100 > 1000 { price -= 1 }
   expect fixed(gem_market(1000, 900, lines.join("\n"))) == gem_market(1000, price, lines.join("\n"))
+}
+
+// Ranks of one perk
+
+// A game of four items, with 28 ranks of one perk that has a catch.
+fn sword_smithy(price: Int) -> Text {
+  ranks = List.filled_by(28, rank => "perk L{rank}: craft yields +6%; craft costs +5%\n")
+  "items gold, ore, bar, sword\nbuy ore: 10 gold -> 1 ore\ncraft bar: 6 ore -> 5 bar\n"
+    + "craft sword: 6 bar -> 3 sword\nsell sword: 1 sword -> {price} gold\n{ranks.join("")}"
+}
+
+test "28 ranks of a perk are fixed at once, and make at most 29 cases" with scenarios {
+  with_tool(() => {
+    expect run_command("--print-fixed", input: sword_smithy(30))
+      == CommandResult { stdout: sword_smithy(21) }
+
+    verdict = run_command("", input: sword_smithy(21))
+    expect verdict.exit_code == 0 and verdict.stdout.count("\nCase ") <= 29
+  })
 }
 
 // Ore is bought, made into bars and then swords, and sold. Each rank raises what both recipes
@@ -99,6 +141,41 @@ test "ranks of one perk make no more cases than there are numbers of them" {
 
   expect fixed(smithy.written(999, seed)) == smithy.written(price, seed)
   expect case_count(smithy.written(price, seed)) <= smithy.ranks + 1
+}
+
+// Small choices around a decisive one
+
+// Twenty small choices between buying and selling.
+fn small_pairs() -> Text {
+  List
+    .filled_by(20, at => {
+      "perk B{at}: buy costs -1%\nperk S{at}: sell yields +1%\nexclusive B{at}, S{at}\n"
+    })
+    .join("")
+}
+
+const big_pair =
+  "perk Buyer: buy costs -40%\nperk Seller: sell yields +70%\nexclusive Buyer, Seller\n"
+
+test "one big choice makes 2 cases, before or after twenty small ones" with scenarios {
+  input = gem_market(1000, 330) + each(big_pair + small_pairs(), small_pairs() + big_pair)
+  stdout = """
+    No loop exists. No action makes a profit under these values, in gold.
+    They depend on the player's perks. Every legal choice falls in one of 2 cases.
+
+    Case 1, without Buyer:
+      gold    1
+      gem   627
+
+    Case 2, with Buyer: as case 1, but
+      gem  396
+
+    """
+
+  with_tool(() => {
+    expect run_command("", input) == CommandResult { stdout }
+    expect run_command("--print-fixed", input) == CommandResult { stdout: input }
+  })
 }
 
 // A choice between cheaper purchases and dearer sales, in hundredths of a percent. It's about one
