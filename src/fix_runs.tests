@@ -171,6 +171,14 @@ test "--print-fixed changes only the numbers, and nothing in a clean game" with 
   })
 }
 
+test "--print-fixed drops the leading zeros of just the number that it changes" with scenarios {
+  input = "items gold, gem\nbuy gem: 010 gold -> 01 gem\ncraft coins [sell]: 01 gem -> 015 gold\n"
+  stdout = "items gold, gem\nbuy gem: 010 gold -> 01 gem\ncraft coins [sell]: 01 gem -> 10 gold\n"
+  with_tool(() => {
+    expect run_command("--print-fixed", input) == CommandResult { stdout }
+  })
+}
+
 // When no fix is found
 
 test "--fix shows the exploit at the limits if there's no fix" with scenarios {

@@ -21,7 +21,9 @@ test "the sample in --help can be run" with scenarios {
 
 test "the two options can't be given together" with scenarios {
   with_tool(() => {
-    expect run_command("--fix --print-fixed jeweler.txt") == CommandResult {
+    file = each(" jeweler.txt", "")
+    input = "items gold, gem\nbuy gem: 10 gold -> 1 gem\n"
+    expect run_command("--fix --print-fixed{file}", input) == CommandResult {
       exit_code: 2,
       stderr: "goldloop: --fix and --print-fixed can't be given together (see --help)\n",
     }
@@ -50,6 +52,24 @@ test "bad input gets no verdict" with scenarios {
     expect run_command("x")
       == CommandResult { exit_code: 2, stderr: "goldloop: \"x\": no such file or folder\n" }
     expect run_command("a b").exit_code == 2
+  })
+}
+
+test "a mistake's line number counts comments and blank lines" with scenarios {
+  input = """
+    # A typo mustn't hide a loop.
+
+    items gold, gem
+    buy gem: 10 gold -> 1 gem
+    sell gem: 1 gems -> 12 gold
+
+    """
+
+  with_tool(() => {
+    expect run_command("", input) == CommandResult {
+      exit_code: 2,
+      stderr: "goldloop: line 5: 'gems' isn't on any 'items' line\n",
+    }
   })
 }
 
