@@ -1,16 +1,15 @@
 #!/usr/bin/env python3
-"""Has the built program fix games of 300 items, and audits what it prints as open_world.py does."""
-import copy
-import os
+"""Has the built program fix games of 300 items, and audits what it prints."""
 import random
 import re
-import subprocess
 import sys
 import time
 from fractions import Fraction
 
 sys.dont_write_bytecode = True
-from open_world import audit, open_world, replay
+from audit import audit, replay
+from program import output_of
+from worlds import amounts, open_world, overpriced, with_numbers
 
 
 def with_few_perks(world):
@@ -22,25 +21,6 @@ def with_few_perks(world):
         "Master": [("craft", None, "yields", 25)],
     }
     world.groups = [["Haggler", "Regular"], ["Thrifty", "Master"]]
-    return world
-
-
-def overpriced(world, count):
-    """Has vendors pay about four times as much for some of the items."""
-    for name in random.Random(1).sample([name for name in world.actions if name.startswith("sell")], count):
-        yields = amounts(world, name, "yields")
-        yields["gold"] = 4 * yields["gold"] + 5
-    return world
-
-
-def amounts(world, name, side):
-    return world.actions[name][1 if side == "costs" else 2]
-
-
-def with_numbers(world, numbers):
-    world = copy.deepcopy(world)
-    for (name, side, item), number in numbers.items():
-        amounts(world, name, side)[item] = number
     return world
 
 
@@ -60,12 +40,6 @@ def limits_of(world, adjustments, unit):
         if name.split()[0] == verb
         for item, count in amounts(world, name, side).items()
     }
-
-
-def output_of(text, options, exit_code):
-    done = subprocess.run([os.environ["PROGRAM"], *options], input=text, capture_output=True, text=True, timeout=30)
-    assert (done.returncode, done.stderr) == (exit_code, ""), (options, done.returncode, done.stderr)
-    return done.stdout
 
 
 def run(title, world, least_changes, adjustments=(), unit=1):

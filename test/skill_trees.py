@@ -12,8 +12,9 @@ from collections import Counter, defaultdict
 from fractions import Fraction
 
 sys.dont_write_bytecode = True
-from fixes import output_of, overpriced, with_numbers
-from open_world import World, open_world, replay
+from audit import replay
+from program import output_of
+from worlds import World, open_world, overpriced, with_numbers
 
 CONDITION = r", (?:with (\d+) to (\d+) of \((.*?)\)|(with|without) ([^,]+))"
 
