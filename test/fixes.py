@@ -73,7 +73,7 @@ def run(title, world, least_changes, adjustments=(), unit=1):
         step_back = toward(numbers[place] + (-1 if side == "costs" else 1), amounts(world, name, side)[item], unit)
         less = with_numbers(mended, earlier | {place: step_back})
         replay(less, output_of(less.text(), [], 1))
-    print(f"{title}: {len(limits)} amounts, {len(numbers)} changes, {cases}, {seconds:.2f} s", flush=True)
+    print(f"{title}: {len(limits)} amounts, {len(numbers)} changes, {cases} cases, {seconds:.2f} s", flush=True)
 
 
 if __name__ == "__main__":

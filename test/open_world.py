@@ -53,7 +53,7 @@ def run(title, world, exit_code, timeout=120):
     began = time.monotonic()
     report = output_of(world.text(), [], exit_code, timeout)
     seconds = time.monotonic() - began
-    outcome = (replay if exit_code else audit)(world, report)
+    outcome = replay(world, report) if exit_code else f"{audit(world, report)} cases"
     print(f"{title}: {len(world.items)} items, {len(world.actions)} actions: {outcome}, {seconds:.2f} s", flush=True)
 
 

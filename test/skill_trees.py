@@ -1,22 +1,14 @@
 #!/usr/bin/env python3
-"""Has the built program fix games of 300 items with large skill trees, and audits the verdicts.
-
-There are too many builds to try, so the audit tries each number of like perks that a player can have.
-"""
-import operator
+"""Has the built program fix games of 300 items with large skill trees, and audits the verdicts."""
 import random
 import re
 import sys
 import time
-from collections import Counter, defaultdict
-from fractions import Fraction
 
 sys.dont_write_bytecode = True
-from audit import replay
+from audit import audit, replay
 from program import output_of
 from worlds import World, open_world, overpriced, with_numbers
-
-CONDITION = r", (?:with (\d+) to (\d+) of \((.*?)\)|(with|without) ([^,]+))"
 
 
 def shop(goods, percent):
@@ -56,55 +48,6 @@ def with_pairs(world, count, discount, bonus):
 def with_ranks(world, name, count, *effects):
     world.perks |= {f"{name}{n}": list(effects) for n in range(count)}
     return world
-
-
-def tallies(world, kinds):
-    """How many of each kind of perk a legal build can have."""
-    clusters = [{perk} for perk in world.perks]
-    for group in world.groups:
-        joined = set().union(*(cluster for cluster in clusters if cluster & set(group)))
-        clusters = [cluster for cluster in clusters if not cluster & joined] + [joined]
-    totals = {(0,) * len(kinds)}
-    for cluster in clusters:
-        builds = [set()]
-        for perk in cluster:
-            builds += [build | {perk} for build in builds if world.allows(build | {perk})]
-        steps = {tuple(len(build.intersection(kind)) for kind in kinds) for build in builds}
-        totals = {tuple(map(operator.add, total, step)) for total in totals for step in steps}
-    return totals
-
-
-def audit(world, report):
-    by_effects = defaultdict(list)
-    for perk, effects in world.perks.items():
-        by_effects[tuple(effects)].append(perk)
-    kinds, cases = list(by_effects.values()), []
-    for block in report.split("\n\n")[1:]:
-        heading, ranges = re.match(r"(?:Case \d+(, [^:]*):)?", block)[1] or "", {}
-        for least, most, names, word, name in re.findall(CONDITION, heading):
-            count = int(word == "with")
-            ranges[kinds.index((names or name).split(", "))] = (int(least or count), int(most or count))
-        values = {item: Fraction(value) for item, value in re.findall(r"^  (.*?)  +([\d/]+)", block, re.M)}
-        cases.append((ranges, (cases[0][1] if cases else {}) | values, defaultdict(set)))
-
-    # Each action is tried once for each pair of percentages that a case's builds can give it.
-    for tally in tallies(world, kinds):
-        [percents] = [case[2] for case in cases if all(a <= tally[k] <= b for k, (a, b) in case[0].items())]
-        sums = Counter()
-        for effects, count in zip(by_effects, tally):
-            for verb, _, side, percent in effects:
-                sums[verb, side] += count * percent
-        for verb in ["buy", "craft", "salvage", "sell"]:
-            percents[verb].add((100 + sums[verb, "costs"], 100 + sums[verb, "yields"]))
-
-    for _, values, percents in cases:
-        assert percents and list(values) == world.items and min(values.values()) > 0
-        for name, (_, costs, yields) in world.actions.items():
-            for of_costs, of_yields in percents[name.split()[0]]:
-                spent = sum(values[item] * -(-count * of_costs // 100) for item, count in costs.items())
-                earned = sum(values[item] * (count * of_yields // 100) for item, count in yields.items())
-                assert earned <= spent, (name, of_costs, of_yields)
-    return len(cases)
 
 
 def run(title, world, most_cases):

@@ -2,7 +2,6 @@
 import copy
 import math
 import random
-from collections import Counter
 from fractions import Fraction
 
 
@@ -31,19 +30,18 @@ class World:
     def allows(self, build):
         return all(sum(perk in build for perk in group) <= 1 for group in self.groups)
 
-    def effects(self, name, perk):
+    def percents(self, name, build):
+        """The percentages that a build adds to an action's costs, and to its yields."""
         targets = [(name.split()[0], tag) for tag in (self.actions[name][0], None)]
-        return [effect[2:] for effect in self.perks[perk] if effect[:2] in targets]
+        effects = [effect[2:] for perk in build for effect in self.perks[perk] if effect[:2] in targets]
+        return tuple(sum(percent for side, percent in effects if side == each) for each in ("costs", "yields"))
 
-    def trade(self, name, build):
-        percent = Counter(costs=100, yields=100)
-        for perk in build:
-            for side, change in self.effects(name, perk):
-                percent[side] += change
+    def trade(self, name, percents):
+        """What an action costs and yields, once those are added."""
         _, costs, yields = self.actions[name]
         return (
-            {item: max(0, -(-count * percent["costs"] // 100)) for item, count in costs.items()},
-            {item: max(0, count * percent["yields"] // 100) for item, count in yields.items()},
+            {item: max(0, -(-count * (100 + percents[0]) // 100)) for item, count in costs.items()},
+            {item: max(0, count * (100 + percents[1]) // 100) for item, count in yields.items()},
         )
 
 
