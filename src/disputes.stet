@@ -13,14 +13,14 @@ pub data Use { trade: Trade, times: Integer }
 // A loop in a case, and values under which it makes a profit.
 pub data Dispute { case: Case, uses: List<Use>, values: List<Integer> }
 
-// Returns a legal build with as many perks of each kind as any of the trades has, if it finds one.
+// Returns a legal build that has each trade's perks, or others like them, if it finds one.
 pub fn Dispute.joint_build(self, game: Game) -> List<Size>? {
   var build = List<Size>()
   for use in @uses {
     for perk in use.trade.build {
-      kind = game.perks[perk].kind
-      if held(kind, build) >= held(kind, use.trade.build) { continue }
-      spare = try ([perk] + kind).first_where(each => {
+      like_perks = game.perks[perk].like_perks
+      if held(like_perks, build) >= held(like_perks, use.trade.build) { continue }
+      spare = try ([perk] + like_perks).first_where(each => {
         not build.has(each) and not @case.skipped.has(each) and not has_rival(game, each, build)
       })
 
@@ -43,17 +43,17 @@ pub fn Dispute.best_split(self, game: Game) -> Threshold {
     some(share) => (min(share, 1.0), reach(game, threshold.perks), share)
     // If no split spoils a trade in both halves, the trades only differ over like perks.
     none => (-1.0, threshold.perks.size, 0.0)
-  }) else panic("trades that have as many perks of each kind can all be played by one build")
+  }) else panic("trades that agree on every count of like perks can all be played by one build")
 }
 
 // Returns thresholds that some of the trades meet and some miss, so neither half is empty.
 fn Dispute.disagreements(self, game: Game) -> List<Threshold> {
   perks = Set.of(@uses.flat_map(use => use.trade.build))
   var thresholds = List<Threshold>()
-  for kind in Set.of(perks.map(perk => game.perks[perk].kind)).keys().sorted() {
-    counts = Set.of(@uses.map(use => held(kind, use.trade.build))).keys().sorted()
+  for like_perks in Set.of(perks.map(perk => game.perks[perk].like_perks)).keys().sorted() {
+    counts = Set.of(@uses.map(use => held(like_perks, use.trade.build))).keys().sorted()
     for at in 1..counts.size {
-      thresholds.push(Threshold { perks: kind, least: (counts[at - 1] + counts[at] + 1) / 2 })
+      thresholds.push(Threshold { perks: like_perks, least: (counts[at - 1] + counts[at] + 1) / 2 })
     }
   }
 

@@ -2,6 +2,7 @@
 import big { Integer }
 import ./exploit { Exploit }
 import ./game { Amount, Game, Place, Side }
+import ./limits { may_backfire }
 import ./multiples
 import ./notation
 import ./rebalance { Rebalancer }
@@ -40,7 +41,7 @@ pub fn is_ruled_out(original: Game, at_limits: Game, exploit: Exploit) -> Bool {
     amount = original.amount(allowance.place)
     allowance.limit != amount.base
       and exploit.steps.any(step => step.action == at_limits.actions[allowance.place.action])
-      and amount.may_backfire(exploit.build)
+      and may_backfire(amount, exploit.build)
   })
 }
 

@@ -14,8 +14,8 @@ pub data Game {
 
 pub data Perk {
   name: Text,
-  rivals: List<Size>,     // the perks that it excludes
-  kind: List<Size> = [],  // the perks that have the same effects, including itself
+  rivals: List<Size>,           // the perks that it excludes
+  like_perks: List<Size> = [],  // the perks that have the same effects, including itself
 }
 
 // A recipe, a trade with a vendor or a salvage rule.
@@ -104,77 +104,6 @@ pub fn Game.allows(self, build: [Size]) -> Bool {
   build.all(perk => perk < @perks.size and not @perks[perk].rivals.any(rival => build.has(rival)))
 }
 
-// The two lists have the same items, and the same counts of them under every build.
-pub spec fn are_alike(these: [Amount], those: [Amount]) -> Bool {
-  these.size == those.size and every at, amount in these {
-    amount.item == those[at].item
-      and every build: List<Size> { amount.exact(build) == those[at].exact(build) }
-  }
-}
-
-pub spec fn Action.is_like(self, other: Action) -> Bool {
-  @name == other.name
-    and are_alike(@costs, other.costs)
-    and are_alike(@yields, other.yields)
-    and @tools == other.tools
-}
-
-// Puts the changes of perks that exclude each other side by side, which lets src/profit.stet bound
-// them tightly.
-pub fn Game.group_rivals(edit self) {
-  // The verdict is checked against the game that this leaves, so it has to be the same game.
-  claim @items == old @items and @perks == old @perks and @actions.size == (old @actions).size
-  claim every at, action in @actions { action.is_like((old @actions)[at]) }
-
-  leaders = List.filled_by(@perks.size, perk => min(perk, @perks[perk].rivals.min() else perk))
-  for edit action in @actions {
-    sort_changes(edit action.costs, leaders)
-    sort_changes(edit action.yields, leaders)
-  }
-}
-
-fn sort_changes(edit amounts: List<Amount>, leaders: [Int]) {
-  claim are_alike(amounts, old amounts)
-
-  for edit amount in amounts { amount.changes.sort_by(change => leaders[change.perk]) }
-}
-
-// What all of a perk's effects add to one amount, whatever its base is.
-data NetBonus { place: Place, items: Integer, share: Integer }
-
-// Tells each perk which ones have the same effects, however those are worded or ordered.
-pub fn Game.find_kinds(edit self) {
-  claim @actions == old @actions and @perks.size == (old @perks).size
-
-  var effects = @perks.map(_ => List<NetBonus>())
-  for index, action in @actions {
-    for side in Side.all {
-      for at, amount in action.amounts(side) {
-        place = Place { action: index, side, at }
-        for change in amount.changes { add_bonus(edit effects[change.perk], place, change.bonus) }
-      }
-    }
-  }
-
-  var kinds = Map<List<NetBonus>, List<Size>>()
-  for perk, own in effects { kinds.get_or_insert(own, []).push(perk) }
-  for _, kind in kinds {
-    for perk in kind { @perks[perk].kind = kind }
-  }
-}
-
-fn add_bonus(edit effects: List<NetBonus>, place: Place, bonus: Bonus) {
-  if effects.last()?.place != place {
-    effects.push(NetBonus { place, items: Integer.from_int(0), share: Integer.from_int(0) })
-  }
-
-  edit net = effects[effects.size - 1]
-  match bonus {
-    :items(count) => net.items = net.items.add(count)
-    :millionths_of_base(share) => net.share = net.share.add(share)
-  }
-}
-
 pub fn Action.amounts(self, side: Side) -> edit List<Amount> {
   if side is :costs { @costs } else { @yields }
 }
@@ -205,74 +134,10 @@ pub fn Bonus.millionths(self, base: Integer) -> Integer {
   }
 }
 
-// What the amount would come to if the file had this number.
-spec fn Amount.exact_at(self, base: Int, build: [Size]) -> Int {
-  max(
-    0,
-    (base * million + exact_bonuses(@changes, base, build) + @rounding.bias).floor_div(million),
-  )
-}
-
-spec fn exact_bonuses(changes: [Change], base: Int, build: [Size]) -> Int {
-  changes.sum(change => if build.has(change.perk) { change.bonus.exact(base) } else { 0 })
-}
-
-// Returns true if the build's percentages of the amount add up to below -100%.
-pub fn Amount.may_backfire(self, build: [Size]) -> Bool {
-  claim result == (exact_bonuses(@changes, 1, build) - exact_bonuses(@changes, 0, build) < -million)
-
-  // Otherwise, a larger number in the file never comes to fewer items.
-  claim every low: Integer {
-    every high: Integer {
-      if not result and low.value() <= high.value() {
-        @exact_at(low.value(), build) <= @exact_at(high.value(), build)
-      }
-    }
-  }
-
-  var share = Integer.from_int(million)
-  for at, change in @changes {
-    invariant share.value()
-      == million + exact_bonuses(@changes[..at], 1, build) - exact_bonuses(@changes[..at], 0, build)
-    invariant every base: Integer {
-      base.value() * million + exact_bonuses(@changes[..at], base.value(), build)
-        == base.value() * share.value() + exact_bonuses(@changes[..at], 0, build)
-    }
-
-    if build.has(change.perk) and change.bonus is :millionths_of_base(more) {
-      share = share.add(more)
-    }
-  }
-
-  share.sign() < 0
-}
-
 pub fn Bonus.sign(self) -> Int {
   match self {
     :items(number) | :millionths_of_base(number) => number.sign()
   }
-}
-
-// Returns the furthest that a number may move, in whole steps, with this as its limit.
-pub fn Bonus.limit(self, base: Integer) -> Integer {
-  spec allowed = @exact(base.value())
-  spec moved = (result.value() - base.value()) * million
-  claim result.value() >= 0
-
-  // It never oversteps, and one more step would, or else would go below zero.
-  claim if base.value() >= 0 {
-    if allowed >= 0 {
-      0 <= moved <= allowed < moved + million
-    } else {
-      allowed <= moved <= 0 and (moved - million < allowed or result.value() == 0)
-    }
-  }
-
-  steps = @millionths(base).div_rem_truncated(Integer.from_int(million))
-    else panic("a million isn't zero")
-
-  limit = base.add(steps.quotient)
-  if limit.sign() < 0 { Integer.from_int(0) } else { limit }
 }
 
 pub fn Amount.plus(self, millionths: Integer) -> Integer {

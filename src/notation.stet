@@ -5,7 +5,9 @@ import big { Integer, Nat }
 import ./game {
   Action, Allowance, Amount, Bonus, Change, Game, Perk, Place, Rounding, Side, million,
 }
+import ./limits { limit_of }
 import ./multiples { Unit }
+import ./perk_groups
 
 pub data Mistake { line: Int?, message: Text }
 
@@ -34,7 +36,7 @@ pub fn read(input: [u8]) -> Game {
   var reader = Reader {}
 
   // Lines may come in any order, so the ones that others refer to are read first.
-  for kind in Kind.all { reader.read_each(kind, lines) }
+  for kind in LineKind.all { reader.read_each(kind, lines) }
 
   if reader.game.actions.is_empty() {
     fail Mistake { line: none, message: "there are no actions to search" }
@@ -43,8 +45,8 @@ pub fn read(input: [u8]) -> Game {
   if reader.game.items.is_empty() { fail Mistake { line: none, message: "there are no items" } }
 
   if not lines.any(line => line.kind() is :adjust) { reader.allow_cheaper_sales() }
-  reader.game.group_rivals()
-  reader.game.find_kinds()
+  perk_groups.group_rivals(edit reader.game)
+  perk_groups.find_like_perks(edit reader.game)
   take reader.game
 }
 
@@ -98,11 +100,11 @@ fn lines_of(input: [u8]) -> List<Line> {
   lines
 }
 
-type Kind = items | tags | round | action | perk | exclusive | adjust
+type LineKind = items | tags | round | action | perk | exclusive | adjust
 
-fn Kind.begun_by(word: Str) -> Kind { Kind.from_name(word) else :action }
+fn LineKind.begun_by(word: Str) -> LineKind { LineKind.from_name(word) else :action }
 
-fn Line.kind(self) -> Kind { Kind.begun_by(@text.cut(' ').0) }
+fn Line.kind(self) -> LineKind { LineKind.begun_by(@text.cut(' ').0) }
 
 fn Line.after_keyword(self) -> Str { @text.cut(' ').1 else "" }
 
@@ -128,7 +130,7 @@ fn Line.names(self, written: Str) -> List<Text> {
   names
 }
 
-fn Reader.read_each(edit self, kind: Kind, lines: [Line]) {
+fn Reader.read_each(edit self, kind: LineKind, lines: [Line]) {
   claim if fails mistake {
     any line in lines { line.kind() == kind and mistake.line == line.number }
   }
@@ -196,7 +198,10 @@ fn Reader.read_action(edit self, line: Line) {
   (costs, some(yields)) = trade.cut_text("->") else fail line.mistake(shape)
   (name, tags) = @heading(line, heading)
   verb = name.cut(' ').0
-  if Kind.begun_by(verb) is not :action { fail line.mistake("an action can't begin with '{verb}'") }
+  if LineKind.begun_by(verb) is not :action {
+    fail line.mistake("an action can't begin with '{verb}'")
+  }
+
   if not @tags.has(verb) {
     fail line.mistake("an action has to begin with craft, buy, sell, salvage or a declared tag")
   }
@@ -351,7 +356,7 @@ fn Reader.allow(edit self, places: [Place], bonus: Bonus, unit: Unit) {
   @game.allowances.retain(allowance => not taken_over.has(allowance.place))
   for place in places {
     base = @game.amount(place).base
-    limit = multiples.furthest(base, bonus.limit(base), unit)
+    limit = multiples.furthest(base, limit_of(bonus, base), unit)
     @game.allowances.push(Allowance { place, line: @action_lines[place.action], limit, unit })
   }
 }

@@ -127,32 +127,6 @@ test "each perk on an 'exclusive' line excludes all the others" {
   expect "{game.perks.map(perk => perk.rivals)}" == "[[1, 2, 3], [0, 2], [0, 1], [0]]"
 }
 
-test "perks are of one kind if they'd change every amount alike, whatever its number" {
-  game = read("""
-    items gold, ore
-    buy ore: 10 gold -> 1 ore
-    sell ore: 1 ore -> 10 gold
-    perk A: sell yields +10%; buy costs +1
-    perk B: buy ore costs +1 gold; sell yields +4%; sell yields +6%
-    perk C: sell yields +1; buy costs +1
-    perk D: sell yields +10%; buy yields +1
-    perk E: sell yields +10%; buy costs +1
-    exclusive A, C
-    """)
-
-  expect "{game.perks.map(perk => perk.kind)}" == "[[0, 1, 4], [0, 1, 4], [2], [3], [0, 1, 4]]"
-}
-
-test "rivals' changes end up side by side" {
-  perks = ["A", "B", "C", "D"]
-    .map(name => "perk {name}: sell gem yields +1; sell gem costs +1\n")
-    .join("")
-  sale = read("{axe_dealer}{perks}exclusive A, C\nexclusive B, D").actions[1]
-  for amount in sale.costs + sale.yields {
-    expect "{amount.changes.map(change => change.perk)}" == "[0, 2, 1, 3]"
-  }
-}
-
 test "an effect that matches nothing is refused" {
   effect = each("sell yields +1", "buy ores yields +1", "buy yields +1 gold", "buy [sell] costs -1")
   expect refusal("perk P: {effect}")

@@ -73,7 +73,7 @@ fn Shortlist.new(game: Game, gauges: [Term], case: Case) -> Shortlist {
 
   var frontier = Frontier(game, gauges, case)
   are_unrelated = frontier.waiting.all(
-    perk => game.perks[perk].rivals.is_empty() and game.perks[perk].kind.size == 1
+    perk => game.perks[perk].rivals.is_empty() and game.perks[perk].like_perks.size == 1
   )
   limit = if are_unrelated { max_unrelated_choices } else { max_choices }
   while not frontier.waiting.is_empty() {
