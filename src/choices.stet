@@ -3,19 +3,12 @@
 // The perks are decided in turn, and each choice so far is kept with what it adds to the action's
 // amounts. Many choices add the same, or are beaten on every amount by another that leaves the same
 // perks open, so few have to be kept.
-import big { Integer }
 import ./cases { Case }
-import ./game { Amount, Game, exact_change, total_change }
-import ./profit { Direction, change_bound }
+import ./game { Game }
+import ./terms { Term, Totals, added, best_totals, bounds_add, is_bound, totals_of }
 
 // If more choices than this are unbeaten, the caller has to go another way. That limits memory.
 pub const max_choices = 4096
-
-// One of an action's amounts. The direction is 1 for a yield and -1 for a cost.
-pub data Term { amount: Amount, value: Integer, direction: Direction }
-
-// What some perks add to each term's amount, in millionths.
-pub type Totals = List<Integer>
 
 pub data Choice {
   build: List<Size>,
@@ -24,13 +17,6 @@ pub data Choice {
 }
 
 pub data Frontier { choices: List<Choice>, waiting: List<Size> }
-
-// The build does no better for the player than these totals, on any term.
-pub spec fn is_bound(totals: [Integer], terms: [Term], build: [Size]) -> Bool {
-  totals.size >= terms.size and every at, term in terms {
-    term.direction * exact_change(term.amount.changes, build) <= term.direction * totals[at].value()
-  }
-}
 
 pub spec fn among(build: [Size], perks: [Size]) -> [Size] { build.filter(perk => perks.has(perk)) }
 
@@ -93,15 +79,6 @@ pub fn Frontier.new(game: Game, terms: [Term], case: Case) -> Frontier {
   }
 
   Frontier { choices: [choice], waiting }
-}
-
-// Returns the most that a build in the case could do for each term by itself.
-pub fn best_totals(game: Game, terms: [Term], case: Case) -> Totals {
-  claim every build: List<Size> {
-    if case.covers(game, build) { is_bound(result, terms, build) }
-  }
-
-  terms.map(term => change_bound(game, term.amount.changes, case, term.direction))
 }
 
 // Keeps just what matters to the waiting perks, so that choices with the same future are equal.
@@ -177,12 +154,6 @@ fn Frontier.deciding(
   decided
 }
 
-fn totals_of(terms: [Term], build: [Size]) -> Totals {
-  claim is_bound(result, terms, build)
-
-  terms.map(term => total_change(term.amount.changes, build))
-}
-
 // Choices can't be compared while they exclude different perks. So this finishes a group of rivals
 // before it starts on another, and goes through it so as to leave few perks in that state.
 fn Frontier.next_perk(self, game: Game) -> Size {
@@ -192,18 +163,6 @@ fn Frontier.next_perk(self, game: Game) -> Size {
   @waiting.filter(perk => barred.has(perk)).min_by(perk => {
     game.perks[perk].rivals.count(rival => not barred.has(rival) and @waiting.has(rival))
   }) else @waiting[0]
-}
-
-pub spec fn is_sum(sum: [Integer], these: [Integer], those: [Integer]) -> Bool {
-  sum.size == these.size and every at, total in sum {
-    at < those.size and total.value() == these[at].value() + those[at].value()
-  }
-}
-
-pub fn added(these: [Integer], those: [Integer]) -> Totals {
-  claim is_sum(result, these, those)
-
-  List.filled_by(these.size, at => these[at].add(those[at]))
 }
 
 // Sorts the choices with the best first, and drops each that's no better than the last one kept. If
@@ -261,25 +220,4 @@ fn is_as_good(terms: [Term], these: Totals, those: Totals) -> Bool {
   }
 
   true
-}
-
-// Each of the whole's perks is in just one of the two parts.
-pub spec fn is_split(whole: [Size], one: [Size], other: [Size]) -> Bool {
-  every perk: Size {
-    Int(whole.has(perk)) == Int(one.has(perk)) + Int(other.has(perk))
-  }
-}
-
-pub proof fn bounds_add(
-  sum: [Integer],
-  these: [Integer],
-  those: [Integer],
-  terms: [Term],
-  whole: [Size],
-  one: [Size],
-  other: [Size],
-) {
-  require is_sum(sum, these, those), is_split(whole, one, other)
-  require is_bound(these, terms, one), is_bound(those, terms, other)
-  claim is_bound(sum, terms, whole)
 }

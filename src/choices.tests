@@ -1,5 +1,6 @@
+import big { Integer }
 import ./notation
-import ./tradeoffs { terms_of }
+import ./terms { terms_of }
 
 fn smithy(perks: Str) -> Game {
   notation.read("items gold, ring\ncraft ring: 1 gold -> 1 ring\n{perks}")

@@ -3,9 +3,10 @@
 // Only the number of cases depends on this choice. Perks that have the same effects are only ever
 // counted, since it makes no difference to a trade which of them it has.
 import big { Integer }
+import ./bounds { perks_pushing }
 import ./cases { Case, Quota, Threshold, held }
 import ./game { Game, Side }
-import ./profit { Trade, perks_pushing }
+import ./profit { Trade }
 
 // A trade that a loop makes, and how many times.
 pub data Use { trade: Trade, times: Integer }

@@ -1,40 +1,29 @@
-// Finds out whether any build lets an action make a profit, without trying every build.
+// Finds out which actions can make a profit in a case, without trying every build.
+//
+// Each action goes through up to three stages, and stops at the first that has an answer:
+//
+// 1. `glance` (bounds.stet) takes every bonus and no penalty. That's cheap, and settles nearly all
+//    actions. It leaves one in doubt if its helpful perks have catches or rivals, or if the case
+//    counts perks.
+// 2. `best_build` (shortlists.stet) tries a list of the builds that no other beats. The list
+//    doesn't depend on the values or the action's numbers, so hundreds of actions can share it. It
+//    gives up if the list grows too long.
+// 3. `search_alone` (tradeoffs.stet) decides one perk at a time, and always has an answer. It
+//    shares no work, but it knows the values, so `may_profit` can rule out a whole branch of it at
+//    once.
+//
+// The last two are built on terms.stet, which weighs an action's amounts, and choices.stet, which
+// lists the unbeaten builds. What all three have to prove is defined in prospects.stet.
 import big { Integer }
+import ./bounds { glance }
 import ./cases { Case }
-import ./game { Action, Amount, Change, Game, exact_change }
-import ./shortlists { Shortlist }
-import ./tradeoffs
+import ./game { Game }
+import ./prospects { never_profits }
+import ./shortlists { Shortlist, best_build }
+import ./tradeoffs { search_alone }
 
 // An action as one build plays it.
 pub data Trade { action: Size, build: List<Size> }
-
-pub spec fn exact_worth(amounts: [Amount], values: [Integer], build: [Size]) -> Int {
-  amounts.sum(amount => {
-    if amount.item < values.size { values[amount.item].value() * amount.exact(build) } else { 0 }
-  })
-}
-
-pub spec fn exact_profit(action: Action, values: [Integer], build: [Size]) -> Int {
-  exact_worth(action.yields, values, build) - exact_worth(action.costs, values, build)
-}
-
-pub spec fn are_positive(values: [Integer]) -> Bool {
-  every value in values { value.value() > 0 }
-}
-
-// No build in the case lets the action make a profit.
-pub spec fn never_profits(game: Game, action: Action, values: [Integer], case: Case) -> Bool {
-  every build: List<Size> {
-    if are_positive(values) and case.covers(game, build) {
-      exact_profit(action, values, build) <= 0
-    }
-  }
-}
-
-pub type Prospect = no_profit | profit(build: List<Size>)
-
-// What can be told without comparing builds.
-type Glance = sure(Prospect) | doubtful(perk: Size)
 
 // Returns a build in the case for each action that can make a profit.
 pub fn profitable_trades(game: Game, values: [Integer], case: Case) -> List<Trade> {
@@ -46,7 +35,7 @@ pub fn profitable_trades(game: Game, values: [Integer], case: Case) -> List<Trad
   for at, action in game.actions {
     prospect = match take glance(game, action, values, case) {
       :sure(sure) => sure
-      :doubtful(_) => shortlists.best_build(game, action, values, case, edit known)
+      :doubtful(_) => best_build(game, action, values, case, edit known)
         else search_alone(game, action, values, case)
     }
 
@@ -54,160 +43,4 @@ pub fn profitable_trades(game: Game, values: [Integer], case: Case) -> List<Trad
   }
 
   trades
-}
-
-// Splits the case until it's plain whether the action can make a profit. This shares no work with
-// other actions, but it can rule out more builds than a shortlist can, since it knows the values.
-pub fn search_alone(game: Game, action: Action, values: [Integer], case: Case) -> Prospect {
-  claim if result is :no_profit { never_profits(game, action, values, case) }
-
-  perk = match take glance(game, action, values, case) {
-    :sure(prospect) => return prospect
-    :doubtful(doubtful) => doubtful
-  }
-
-  if not tradeoffs.may_profit(game, action, values, case) { return :no_profit }
-  if case.deciding(game, perk, true) is some(part)
-      and search_alone(game, action, values, part) is :profit(build) {
-    return :profit(build)
-  }
-
-  search_alone(game, action, values, case.deciding(game, perk, false) else return :no_profit)
-}
-
-fn glance(game: Game, action: Action, values: [Integer], case: Case) -> Glance {
-  claim if result is :sure(:no_profit) { never_profits(game, action, values, case) }
-
-  most_earned = worth_bound(game, action.yields, values, case, 1)
-  least_spent = worth_bound(game, action.costs, values, case, -1)
-  if most_earned.compare(least_spent) <= 0 { return :sure(:no_profit) }
-  if case.quotas.first() is some(quota) { return :doubtful(quota.perks[0]) }
-
-  // Unless a helpful perk has a catch, taking them all reaches those bounds.
-  helpful = perks_pushing(action, 1).filter(perk => case.is_open(perk))
-  harmful = perks_pushing(action, -1)
-  doubtful = helpful.first_where(perk => {
-    harmful.has(perk) or game.perks[perk].rivals.any(rival => helpful.has(rival))
-  }) else return :sure(:profit(case.taken + helpful))
-
-  :doubtful(doubtful)
-}
-
-// Returns the perks that make some amount of the action better for the player if `sign` is 1, or
-// worse if it's -1.
-pub fn perks_pushing(action: Action, sign: Int) -> List<Size> {
-  var perks = List<Size>()
-  for amount in action.yields {
-    for change in amount.changes {
-      if change.millionths.sign() == sign { perks.push_unique(change.perk) }
-    }
-  }
-
-  for amount in action.costs {
-    for change in amount.changes {
-      if change.millionths.sign() == -sign { perks.push_unique(change.perk) }
-    }
-  }
-
-  perks
-}
-
-pub type Direction = Int where it == 1 or it == -1
-
-// No build in the case makes the amounts worth more than this if `direction` is 1, or less if it's
-// -1.
-fn worth_bound(
-  game: Game,
-  amounts: [Amount],
-  values: [Integer],
-  case: Case,
-  direction: Direction,
-) -> Integer {
-  claim every build: List<Size> {
-    if are_positive(values) and case.covers(game, build) {
-      direction * exact_worth(amounts, values, build) <= direction * result.value()
-    }
-  }
-
-  var worth = Integer.from_int(0)
-  for at, amount in amounts {
-    invariant every build: List<Size> {
-      if are_positive(values) and case.covers(game, build) {
-        direction * exact_worth(amounts[..at], values, build) <= direction * worth.value()
-      }
-    }
-
-    millionths = change_bound(game, amount.changes, case, direction)
-    count = amount.plus(millionths)
-    prove every build: List<Size> {
-      if are_positive(values) and case.covers(game, build) and amount.item < values.size {
-        direction * exact_worth(amounts[..at + 1], values, build)
-          <= direction * (worth.value() + values[amount.item].value() * count.value())
-      }
-    } by {
-      bound_grows(amounts, at, values, build, direction, worth.value(), millionths.value())
-    }
-
-    worth = worth.add(values[amount.item].mul(count))
-  }
-
-  worth
-}
-
-proof fn bound_grows(
-  amounts: [Amount],
-  at: Int,
-  values: [Integer],
-  build: [Size],
-  direction: Int,
-  worth: Int,
-  millionths: Int,
-) {
-  require direction == 1 or direction == -1
-  require 0 <= at < amounts.size, amounts[at].item < values.size, are_positive(values)
-  require direction * exact_worth(amounts[..at], values, build) <= direction * worth
-  require direction * exact_change(amounts[at].changes, build) <= direction * millionths
-  claim direction * exact_worth(amounts[..at + 1], values, build)
-    <= direction * (worth + values[amounts[at].item].value() * amounts[at].exact_plus(millionths))
-
-  spec amount = amounts[at]
-  prove direction * amount.exact(build) <= direction * amount.exact_plus(millionths)
-}
-
-// The same, for what the changes add up to. Of a run of perks that all exclude each other, only the
-// strongest is counted. Without that, `profitable_build` would try every pick from every such
-// group.
-pub fn change_bound(game: Game, changes: [Change], case: Case, direction: Direction) -> Integer {
-  claim every build: List<Size> {
-    if case.covers(game, build) {
-      direction * exact_change(changes, build) <= direction * result.value()
-    }
-  }
-
-  var total = Integer.from_int(0), run = List<Size>(), strongest = Integer.from_int(0)
-  for at, change in changes {
-    invariant direction * strongest.value() >= 0
-    invariant every build: List<Size> {
-      if case.covers(game, build) {
-        direction * exact_change(changes[..at], build)
-          <= direction * total.value()
-            + if run.any(perk => build.has(perk)) { direction * strongest.value() } else { 0 }
-      }
-    }
-
-    if case.taken.has(change.perk) {
-      total = total.add(change.millionths)
-    } else if not case.skipped.has(change.perk) {
-      if not run.all(perk => game.perks[change.perk].rivals.has(perk)) {
-        total = total.add(strongest)
-        run.clear()
-        strongest = Integer.from_int(0)
-      }
-
-      run.push(change.perk)
-      if change.millionths.compare(strongest) == direction { strongest = change.millionths }
-    }
-  }
-
-  total.add(strongest)
 }

@@ -3,7 +3,7 @@
 import big { Integer }
 import ./exploit { Exploit, Step, exact_gain, is_loop, never_runs_short }
 import ./game { Action, Amount, Game, exact_total }
-import ./profit { are_positive, exact_profit, exact_worth }
+import ./prospects { are_positive, exact_profit, exact_worth }
 import ./valuation { Valuation, shows_no_profit }
 
 // The code and its claims round by the same table, so this says what that table has to do.

@@ -10,9 +10,9 @@
 // since each build moves some amount toward its limit and leaves those that rank after it alone.
 import big { Integer }
 import random
+import ./bounds { perks_pushing }
 import ./game { Allowance, Game, Place }
 import ./multiples
-import ./profit { perks_pushing }
 import ./search { Sweep, gains }
 import ./simplex { Solver }
 import ./sparse { Vector }

@@ -4,10 +4,10 @@
 // on both is beaten whatever the base is, and whatever the items are worth.
 import big { Integer }
 import ./cases { Case }
-import ./choices { Choice, Frontier, Term, Totals, is_bound, max_choices }
+import ./choices { Choice, Frontier, max_choices }
 import ./game { Action, Amount, Change, Game, exact_change }
-import ./profit { Prospect, are_positive, never_profits }
-import ./tradeoffs { profit_at, terms_of, terms_profit }
+import ./prospects { Prospect, are_positive, never_profits }
+import ./terms { Term, Totals, is_bound, profit_at, terms_of, terms_profit }
 
 // If no perk has a rival or is like another, a search that knows the values beats a longer list.
 const max_unrelated_choices = 256

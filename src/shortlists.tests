@@ -1,7 +1,7 @@
 import random
 import ./cases { Quota }
 import ./notation
-import ./profit { search_alone }
+import ./tradeoffs { search_alone }
 
 const perk_count = 7
 

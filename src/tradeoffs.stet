@@ -1,21 +1,34 @@
-// Rules out a profit from an action whose perks each have a catch, like "yields +5%; costs +10%".
-//
-// The bound in profit.stet takes every bonus and no penalty, so it says little about those. This
-// one goes through the choices of perks, and drops each as soon as it can't lead to a profit.
+// Searches one action's builds for a profit, when there are too many of them for a shortlist. That
+// happens if many perks each have a different catch, like "yields +5%; costs +10%".
 import big { Integer }
+import ./bounds { glance }
 import ./cases { Case, others }
-import ./choices {
-  Frontier, Term, added, among, best_totals, bounds_add, is_bound, max_choices, outside,
-}
-import ./game { Action, Amount, Game }
-import ./profit { Direction, are_positive, exact_profit, exact_worth, never_profits }
+import ./choices { Frontier, among, max_choices, outside }
+import ./game { Action, Game }
+import ./prospects { Prospect, are_positive, never_profits }
+import ./terms { Term, added, best_totals, bounds_add, is_bound, profit_at, terms_of, terms_profit }
 
-pub spec fn terms_profit(terms: [Term], build: [Size]) -> Int {
-  terms.sum(term => term.direction * term.value.value() * term.amount.exact(build))
+// Splits the case until it's plain whether the action can make a profit.
+pub fn search_alone(game: Game, action: Action, values: [Integer], case: Case) -> Prospect {
+  claim if result is :no_profit { never_profits(game, action, values, case) }
+
+  perk = match take glance(game, action, values, case) {
+    :sure(prospect) => return prospect
+    :doubtful(doubtful) => doubtful
+  }
+
+  if not may_profit(game, action, values, case) { return :no_profit }
+  if case.deciding(game, perk, true) is some(part)
+      and search_alone(game, action, values, part) is :profit(build) {
+    return :profit(build)
+  }
+
+  search_alone(game, action, values, case.deciding(game, perk, false) else return :no_profit)
 }
 
-// Returns false only if no build in the case makes a profit.
-pub fn may_profit(game: Game, action: Action, values: [Integer], case: Case) -> Bool {
+// Returns false only if no build in the case makes a profit. Unlike a glance, it counts a perk's
+// penalty with its bonus, and unlike a shortlist, it drops each choice that can't lead to a profit.
+fn may_profit(game: Game, action: Action, values: [Integer], case: Case) -> Bool {
   claim if not result { never_profits(game, action, values, case) }
 
   terms = terms_of(action, values)
@@ -38,57 +51,6 @@ pub fn may_profit(game: Game, action: Action, values: [Integer], case: Case) -> 
       return true
     }
   }
-}
-
-pub fn terms_of(action: Action, values: [Integer]) -> List<Term> {
-  claim if are_positive(values) {
-    every term in result { term.value.value() > 0 }
-  }
-
-  claim every build: List<Size> {
-    terms_profit(result, build) == exact_profit(action, values, build)
-  }
-
-  side_terms(action.yields, values, 1) + side_terms(action.costs, values, -1)
-}
-
-fn side_terms(amounts: [Amount], values: [Integer], direction: Direction) -> List<Term> {
-  claim if are_positive(values) {
-    every term in result { term.value.value() > 0 }
-  }
-
-  claim every build: List<Size> {
-    terms_profit(result, build) == direction * exact_worth(amounts, values, build)
-  }
-
-  var terms = List<Term>()
-  for amount in amounts {
-    terms.push(Term { amount, value: values[amount.item], direction })
-  }
-
-  terms
-}
-
-pub fn profit_at(terms: [Term], totals: [Integer]) -> Integer {
-  claim every build: List<Size> {
-    if is_bound(totals, terms, build) and (every term in terms { term.value.value() > 0 }) {
-      terms_profit(terms, build) <= result.value()
-    }
-  }
-
-  var profit = Integer.from_int(0)
-  for at, term in terms {
-    invariant every build: List<Size> {
-      if is_bound(totals, terms, build) and (every each in terms { each.value.value() > 0 }) {
-        terms_profit(terms[..at], build) <= profit.value()
-      }
-    }
-
-    worth = term.value.mul(term.amount.plus(totals[at]))
-    profit = if term.direction > 0 { profit.add(worth) } else { profit.sub(worth) }
-  }
-
-  profit
 }
 
 // Drops the choices that make no profit even with every bonus that's left, and no penalty.

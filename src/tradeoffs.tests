@@ -1,6 +1,6 @@
 import random
 import ./notation
-import ./profit { profitable_trades, search_alone }
+import ./profit { profitable_trades }
 
 fn smithy(perks: [Text]) -> Game {
   notation.read("items gold, ore, ring\ncraft ring: 70 gold, 31 ore -> 90 ring\n{perks.join("\n")}")

@@ -3,8 +3,9 @@ import big { Integer }
 import ./cases { Case, Threshold, exact_held }
 import ./exploit { Step, has_no_loop, is_loop }
 import ./game { Game }
-import ./profit { are_positive, exact_profit, profitable_trades }
+import ./profit { profitable_trades }
 import ./promises { values_rule_out_loop }
+import ./prospects { are_positive, exact_profit }
 
 // What each item is worth. That may have to depend on the player's perks.
 pub type Valuation =
