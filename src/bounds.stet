@@ -5,20 +5,26 @@ import ./cases { Case }
 import ./game { Action, Amount, Change, Game, exact_change }
 import ./prospects { Prospect, are_positive, exact_worth, never_profits }
 
+// Which way a number moves: an amount, what some amounts are worth, or an action's profit.
+pub table Direction | sign: Int {
+  up                | 1
+  down              | -1
+}
+
 // What can be told without comparing builds. If it's in doubt, deciding the perk will help.
 pub type Glance = sure(Prospect) | doubtful(perk: Size)
 
 pub fn glance(game: Game, action: Action, values: [Integer], case: Case) -> Glance {
   claim if result is :sure(:no_profit) { never_profits(game, action, values, case) }
 
-  most_earned = worth_bound(game, action.yields, values, case, 1)
-  least_spent = worth_bound(game, action.costs, values, case, -1)
+  most_earned = worth_bound(game, action.yields, values, case, :up)
+  least_spent = worth_bound(game, action.costs, values, case, :down)
   if most_earned.compare(least_spent) <= 0 { return :sure(:no_profit) }
   if case.quotas.first() is some(quota) { return :doubtful(quota.perks[0]) }
 
   // Unless a helpful perk has a catch, taking them all reaches those bounds.
-  helpful = perks_pushing(action, 1).filter(perk => case.is_open(perk))
-  harmful = perks_pushing(action, -1)
+  helpful = perks_pushing(action, :up).filter(perk => case.is_open(perk))
+  harmful = perks_pushing(action, :down)
   doubtful = helpful.first_where(perk => {
     harmful.has(perk) or game.perks[perk].rivals.any(rival => helpful.has(rival))
   }) else return :sure(:profit(case.taken + helpful))
@@ -26,29 +32,25 @@ pub fn glance(game: Game, action: Action, values: [Integer], case: Case) -> Glan
   :doubtful(doubtful)
 }
 
-// Returns the perks that make some amount of the action better for the player if `sign` is 1, or
-// worse if it's -1.
-pub fn perks_pushing(action: Action, sign: Int) -> List<Size> {
+// Returns the perks that push the action's profit this way, by changing one of its amounts.
+pub fn perks_pushing(action: Action, direction: Direction) -> List<Size> {
   var perks = List<Size>()
   for amount in action.yields {
     for change in amount.changes {
-      if change.millionths.sign() == sign { perks.push_unique(change.perk) }
+      if change.millionths.sign() == direction.sign { perks.push_unique(change.perk) }
     }
   }
 
   for amount in action.costs {
     for change in amount.changes {
-      if change.millionths.sign() == -sign { perks.push_unique(change.perk) }
+      if change.millionths.sign() == -direction.sign { perks.push_unique(change.perk) }
     }
   }
 
   perks
 }
 
-pub type Direction = Int where it == 1 or it == -1
-
-// No build in the case makes the amounts worth more than this if `direction` is 1, or less if it's
-// -1.
+// No build in the case takes what the amounts are worth further in this direction than the result.
 fn worth_bound(
   game: Game,
   amounts: [Amount],
@@ -58,7 +60,7 @@ fn worth_bound(
 ) -> Integer {
   claim every build: List<Size> {
     if are_positive(values) and case.covers(game, build) {
-      direction * exact_worth(amounts, values, build) <= direction * result.value()
+      direction.sign * exact_worth(amounts, values, build) <= direction.sign * result.value()
     }
   }
 
@@ -66,7 +68,7 @@ fn worth_bound(
   for at, amount in amounts {
     invariant every build: List<Size> {
       if are_positive(values) and case.covers(game, build) {
-        direction * exact_worth(amounts[..at], values, build) <= direction * worth.value()
+        direction.sign * exact_worth(amounts[..at], values, build) <= direction.sign * worth.value()
       }
     }
 
@@ -74,11 +76,11 @@ fn worth_bound(
     count = amount.plus(millionths)
     prove every build: List<Size> {
       if are_positive(values) and case.covers(game, build) and amount.item < values.size {
-        direction * exact_worth(amounts[..at + 1], values, build)
-          <= direction * (worth.value() + values[amount.item].value() * count.value())
+        direction.sign * exact_worth(amounts[..at + 1], values, build)
+          <= direction.sign * (worth.value() + values[amount.item].value() * count.value())
       }
     } by {
-      bound_grows(amounts, at, values, build, direction, worth.value(), millionths.value())
+      bound_grows(amounts, at, values, build, direction.sign, worth.value(), millionths.value())
     }
 
     worth = worth.add(values[amount.item].mul(count))
@@ -92,19 +94,19 @@ proof fn bound_grows(
   at: Int,
   values: [Integer],
   build: [Size],
-  direction: Int,
+  sign: Int,
   worth: Int,
   millionths: Int,
 ) {
-  require direction == 1 or direction == -1
+  require sign == 1 or sign == -1
   require 0 <= at < amounts.size, amounts[at].item < values.size, are_positive(values)
-  require direction * exact_worth(amounts[..at], values, build) <= direction * worth
-  require direction * exact_change(amounts[at].changes, build) <= direction * millionths
-  claim direction * exact_worth(amounts[..at + 1], values, build)
-    <= direction * (worth + values[amounts[at].item].value() * amounts[at].exact_plus(millionths))
+  require sign * exact_worth(amounts[..at], values, build) <= sign * worth
+  require sign * exact_change(amounts[at].changes, build) <= sign * millionths
+  claim sign * exact_worth(amounts[..at + 1], values, build)
+    <= sign * (worth + values[amounts[at].item].value() * amounts[at].exact_plus(millionths))
 
   spec amount = amounts[at]
-  prove direction * amount.exact(build) <= direction * amount.exact_plus(millionths)
+  prove sign * amount.exact(build) <= sign * amount.exact_plus(millionths)
 }
 
 // The same, for what the changes add up to. Of a run of perks that all exclude each other, only the
@@ -112,18 +114,18 @@ proof fn bound_grows(
 pub fn change_bound(game: Game, changes: [Change], case: Case, direction: Direction) -> Integer {
   claim every build: List<Size> {
     if case.covers(game, build) {
-      direction * exact_change(changes, build) <= direction * result.value()
+      direction.sign * exact_change(changes, build) <= direction.sign * result.value()
     }
   }
 
   var total = Integer.from_int(0), run = List<Size>(), strongest = Integer.from_int(0)
   for at, change in changes {
-    invariant direction * strongest.value() >= 0
+    invariant direction.sign * strongest.value() >= 0
     invariant every build: List<Size> {
       if case.covers(game, build) {
-        direction * exact_change(changes[..at], build)
-          <= direction * total.value()
-            + if run.any(perk => build.has(perk)) { direction * strongest.value() } else { 0 }
+        direction.sign * exact_change(changes[..at], build)
+          <= direction.sign * total.value()
+            + if run.any(perk => build.has(perk)) { direction.sign * strongest.value() } else { 0 }
       }
     }
 
@@ -137,7 +139,7 @@ pub fn change_bound(game: Game, changes: [Change], case: Case, direction: Direct
       }
 
       run.push(change.perk)
-      if change.millionths.compare(strongest) == direction { strongest = change.millionths }
+      if change.millionths.compare(strongest) == direction.sign { strongest = change.millionths }
     }
   }
 

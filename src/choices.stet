@@ -1,11 +1,11 @@
 // Finds the choices of perks that are best for an action, without trying every build.
 //
-// The perks are decided in turn, and each choice so far is kept with what it adds to the action's
-// amounts. Many choices add the same, or are beaten on every amount by another that leaves the same
-// perks open, so few have to be kept.
+// The perks are decided in turn, and each choice so far is kept with what it adds to some gauges.
+// Many choices add the same, or are beaten on every gauge by another that leaves the same perks
+// open, so few have to be kept.
 import ./cases { Case }
 import ./game { Game }
-import ./terms { Term, Totals, added, best_totals, bounds_add, is_bound, totals_of }
+import ./gauges { Gauge, Totals, added, best_totals, bounds_add, is_bound, totals_of }
 
 // If more choices than this are unbeaten, the caller has to go another way. That limits memory.
 pub const max_choices = 4096
@@ -28,37 +28,37 @@ pub spec fn outside(build: [Size], perks: [Size]) -> [Size] {
 pub spec fn Choice.stands_for(
   self,
   game: Game,
-  terms: [Term],
+  gauges: [Gauge],
   waiting: [Size],
   build: [Size],
 ) -> Bool {
-  is_bound(@totals, terms, outside(build, waiting)) and @rest.covers(game, build)
+  is_bound(@totals, gauges, outside(build, waiting)) and @rest.covers(game, build)
 }
 
 pub spec fn has_stand_in(
   choices: [Choice],
   game: Game,
-  terms: [Term],
+  gauges: [Gauge],
   waiting: [Size],
   build: [Size],
 ) -> Bool {
-  any choice in choices { choice.stands_for(game, terms, waiting, build) }
+  any choice in choices { choice.stands_for(game, gauges, waiting, build) }
 }
 
-pub spec fn Frontier.covers(self, game: Game, terms: [Term], build: [Size]) -> Bool {
-  has_stand_in(@choices, game, terms, @waiting, build)
+pub spec fn Frontier.covers(self, game: Game, gauges: [Gauge], build: [Size]) -> Bool {
+  has_stand_in(@choices, game, gauges, @waiting, build)
 }
 
 // Starts with the case's own perks. It's worth deciding those that may help, and those in a quota.
-pub fn Frontier.new(game: Game, terms: [Term], case: Case) -> Frontier {
+pub fn Frontier.new(game: Game, gauges: [Gauge], case: Case) -> Frontier {
   claim every build: List<Size> {
-    if case.covers(game, build) { result.covers(game, terms, build) }
+    if case.covers(game, build) { result.covers(game, gauges, build) }
   }
 
   var perks = Set.of(case.quotas.flat_map(quota => quota.perks))
-  for term in terms {
-    for change in term.amount.changes {
-      if change.millionths.sign() == term.direction and case.is_open(change.perk) {
+  for gauge in gauges {
+    for change in gauge.changes {
+      if change.millionths.sign() == gauge.direction.sign and case.is_open(change.perk) {
         _ = perks.add(change.perk)
       }
     }
@@ -70,10 +70,10 @@ pub fn Frontier.new(game: Game, terms: [Term], case: Case) -> Frontier {
     skipped: case.skipped + waiting,
   }
 
-  totals = best_totals(game, terms, settled)
+  totals = best_totals(game, gauges, settled)
   choice = Choice { build: case.taken, totals, rest: bearing_on(case, waiting) }
   prove every build: List<Size> {
-    if case.covers(game, build) { choice.stands_for(game, terms, waiting, build) }
+    if case.covers(game, build) { choice.stands_for(game, gauges, waiting, build) }
   } by {
     prove settled.covers(game, outside(build, waiting))
   }
@@ -87,41 +87,42 @@ fn bearing_on(case: Case, waiting: [Size]) -> Case {
 }
 
 // Decides one more perk.
-pub fn Frontier.advance(edit self, game: Game, terms: [Term]) {
+pub fn Frontier.advance(edit self, game: Game, gauges: [Gauge]) {
   claim every build: List<Size> {
-    if (old self).covers(game, terms, build) { @covers(game, terms, build) }
+    if (old self).covers(game, gauges, build) { @covers(game, gauges, build) }
   }
 
   perk = @next_perk(game)
   waiting = @waiting.filter(other => other != perk)
-  grown = @deciding(game, terms, perk, false, waiting) + @deciding(game, terms, perk, true, waiting)
-  self = Frontier { choices: unbeaten(game, terms, grown, waiting), waiting }
+  grown =
+    @deciding(game, gauges, perk, false, waiting) + @deciding(game, gauges, perk, true, waiting)
+  self = Frontier { choices: unbeaten(game, gauges, grown, waiting), waiting }
 }
 
 // Returns each choice with the perk, or each without it, apart from those that rule that out.
 fn Frontier.deciding(
   self,
   game: Game,
-  terms: [Term],
+  gauges: [Gauge],
   perk: Size,
   is_taken: Bool,
   waiting: [Size],
 ) -> List<Choice> {
   proved require @waiting.has(perk) and waiting == @waiting.filter(other => other != perk)
   claim every build: List<Size> {
-    if @covers(game, terms, build) and build.has(perk) == is_taken {
-      has_stand_in(result, game, terms, waiting, build)
+    if @covers(game, gauges, build) and build.has(perk) == is_taken {
+      has_stand_in(result, game, gauges, waiting, build)
     }
   }
 
   gained: List<Size> = if is_taken { [perk] } else { [] }
-  change = totals_of(terms, gained)
+  change = totals_of(gauges, gained)
   var decided = List<Choice>()
   for at, choice in @choices {
     invariant every build: List<Size> {
-      if has_stand_in(@choices[..at], game, terms, @waiting, build)
+      if has_stand_in(@choices[..at], game, gauges, @waiting, build)
           and build.has(perk) == is_taken {
-        has_stand_in(decided, game, terms, waiting, build)
+        has_stand_in(decided, game, gauges, waiting, build)
       }
     }
 
@@ -133,15 +134,15 @@ fn Frontier.deciding(
     }
 
     prove every build: List<Size> {
-      if choice.stands_for(game, terms, @waiting, build) and build.has(perk) == is_taken {
-        next.stands_for(game, terms, waiting, build)
+      if choice.stands_for(game, gauges, @waiting, build) and build.has(perk) == is_taken {
+        next.stands_for(game, gauges, waiting, build)
       }
     } by {
       bounds_add(
         next.totals,
         choice.totals,
         change,
-        terms,
+        gauges,
         outside(build, waiting),
         outside(build, @waiting),
         gained,
@@ -169,28 +170,28 @@ fn Frontier.next_perk(self, game: Game) -> Size {
 // the perks are all percentages of whole sides, that finds every choice that's beaten.
 fn unbeaten(
   game: Game,
-  terms: [Term],
+  gauges: [Gauge],
   take choices: List<Choice>,
   waiting: [Size],
 ) -> List<Choice> {
   claim every build: List<Size> {
-    if has_stand_in(old choices, game, terms, waiting, build) {
-      has_stand_in(result, game, terms, waiting, build)
+    if has_stand_in(old choices, game, gauges, waiting, build) {
+      has_stand_in(result, game, gauges, waiting, build)
     }
   }
 
-  choices.sort_with((this, that) => comes_first(terms, this, that))
+  choices.sort_with((this, that) => comes_first(gauges, this, that))
   var kept = List<Choice>()
   for at, choice in choices {
     invariant every build: List<Size> {
-      if has_stand_in(choices[..at], game, terms, waiting, build) {
-        has_stand_in(kept, game, terms, waiting, build)
+      if has_stand_in(choices[..at], game, gauges, waiting, build) {
+        has_stand_in(kept, game, gauges, waiting, build)
       }
     }
 
     if kept.last() is some(last)
         and last.rest == choice.rest
-        and is_as_good(terms, last.totals, choice.totals) {
+        and is_as_good(gauges, last.totals, choice.totals) {
       continue
     }
 
@@ -200,23 +201,23 @@ fn unbeaten(
   kept
 }
 
-fn comes_first(terms: [Term], this: Choice, that: Choice) -> Bool {
+fn comes_first(gauges: [Gauge], this: Choice, that: Choice) -> Bool {
   if this.rest != that.rest { return this.rest < that.rest }
-  for at, term in terms {
+  for at, gauge in gauges {
     order = this.totals[at].compare(that.totals[at])
-    if order != 0 { return order == term.direction }
+    if order != 0 { return order == gauge.direction.sign }
   }
 
   false
 }
 
-fn is_as_good(terms: [Term], these: Totals, those: Totals) -> Bool {
+fn is_as_good(gauges: [Gauge], these: Totals, those: Totals) -> Bool {
   claim every build: List<Size> {
-    if result and is_bound(those, terms, build) { is_bound(these, terms, build) }
+    if result and is_bound(those, gauges, build) { is_bound(these, gauges, build) }
   }
 
-  for at, term in terms {
-    if those[at].compare(these[at]) == term.direction { return false }
+  for at, gauge in gauges {
+    if those[at].compare(these[at]) == gauge.direction.sign { return false }
   }
 
   true

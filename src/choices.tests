@@ -1,19 +1,21 @@
 import big { Integer }
 import ./notation
-import ./terms { terms_of }
+import ./terms { terms_of, whole_gauges }
 
 fn smithy(perks: Str) -> Game {
   notation.read("items gold, ring\ncraft ring: 1 gold -> 1 ring\n{perks}")
 }
 
-fn terms_in(game: Game) -> List<Term> { terms_of(game.actions[0], [1, 1].map(Integer.from_int)) }
+fn gauges_in(game: Game) -> List<Gauge> {
+  whole_gauges(terms_of(game.actions[0], [1, 1].map(Integer.from_int)))
+}
 
 // Returns the builds that are kept after each perk is decided.
 fn history(perks: Str) -> List<List<List<Size>>> {
   game = smithy(perks)
-  var frontier = Frontier(game, terms_in(game), Case {}), builds = List<List<List<Size>>>()
+  var frontier = Frontier(game, gauges_in(game), Case {}), builds = List<List<List<Size>>>()
   while not frontier.waiting.is_empty() {
-    frontier.advance(game, terms_in(game))
+    frontier.advance(game, gauges_in(game))
     builds.push(frontier.choices.map(choice => choice.build).sorted())
   }
 
@@ -26,7 +28,7 @@ test "a choice is dropped if another yields as much and costs no more" {
     Choice { build: [], totals: totals.map(Integer.from_int), rest: Case {} }
   })
 
-  expect "{unbeaten(game, terms_in(game), choices, []).map(choice => choice.totals)}"
+  expect "{unbeaten(game, gauges_in(game), choices, []).map(choice => choice.totals)}"
     == "[[9, 9], [5, 7], [1, 0]]"
 }
 

@@ -110,7 +110,7 @@ pub fn refit(game: Game, case: Case, trade: Trade, quota: Quota) -> Trade? {
   (action, before) = (game.actions[trade.action], trade.build)
   if quota.allows(before) { return trade }
   build = nearest_build(game, case, before, quota)
-  (helpful, harmful) = (perks_pushing(action, 1), perks_pushing(action, -1))
+  (helpful, harmful) = (perks_pushing(action, :up), perks_pushing(action, :down))
   is_spoiled = not quota.allows(build)
     or build.any(perk => harmful.has(perk) and not before.has(perk))
     or before.any(perk => not build.has(perk) and (helpful.has(perk) or not quota.perks.has(perk)))

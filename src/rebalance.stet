@@ -50,7 +50,7 @@ pub fn Rebalancer.sweep(edit self) -> Bool {
 
 // Adds perks that have no catch, so that one build shows many loops.
 fn filled_out(game: Game, take build: List<Size>, edit rng: random.Rng) -> List<Size> {
-  harmful = Set.of(game.actions.flat_map(action => perks_pushing(action, -1)))
+  harmful = Set.of(game.actions.flat_map(action => perks_pushing(action, :down)))
   var perks = List.filled_by(game.perks.size, perk => Size(perk))
   rng.shuffle(edit perks)
   for perk in perks {

@@ -5,21 +5,22 @@
 import big { Integer }
 import ./cases { Case }
 import ./choices { Choice, Frontier, max_choices }
-import ./game { Action, Amount, Change, Game, exact_change }
+import ./game { Action, Change, Game, exact_change }
+import ./gauges { Gauge, Totals, is_bound }
 import ./prospects { Prospect, are_positive, never_profits }
-import ./terms { Term, Totals, is_bound, profit_at, terms_of, terms_profit }
+import ./terms { Term, caps_terms, profit_at, terms_of, terms_profit }
 
 // If no perk has a rival or is like another, a search that knows the values beats a longer list.
 const max_unrelated_choices = 256
 
-// The unbeaten choices in a case, or none if there are too many. A gauge is a term with a base of
-// 1, which has just the percentages of some real terms, or just their whole items.
-pub data Shortlist { gauges: List<Term>, choices: List<Choice>? }
+// The unbeaten choices in a case, or none if there are too many. Each gauge has just the
+// percentages that perks add to some terms, or just the whole items.
+pub data Shortlist { gauges: List<Gauge>, choices: List<Choice>? }
 
 // Which of the gauges measure a term.
 data Reading { shares: Size, flats: Size }
 
-spec fn has_bound(choices: [Choice], gauges: [Term], build: [Size]) -> Bool {
+spec fn has_bound(choices: [Choice], gauges: [Gauge], build: [Size]) -> Bool {
   any choice in choices { is_bound(choice.totals, gauges, build) }
 }
 
@@ -29,18 +30,18 @@ pub spec fn Shortlist.is_complete(self, game: Game, case: Case) -> Bool {
   }
 }
 
-spec fn measures(shares: Term, flats: Term, term: Term) -> Bool {
+spec fn measures(shares: Gauge, flats: Gauge, term: Term) -> Bool {
   shares.direction == term.direction
     and flats.direction == term.direction
     and term.amount.base.value() >= 0
     and every build: List<Size> {
       exact_change(term.amount.changes, build)
-        == exact_change(shares.amount.changes, build) * term.amount.base.value()
-          + exact_change(flats.amount.changes, build)
+        == exact_change(shares.changes, build) * term.amount.base.value()
+          + exact_change(flats.changes, build)
     }
 }
 
-spec fn are_readings(readings: [Reading], gauges: [Term], terms: [Term]) -> Bool {
+spec fn are_readings(readings: [Reading], gauges: [Gauge], terms: [Term]) -> Bool {
   readings.size == terms.size and every at, reading in readings {
     reading.shares < gauges.size
       and reading.flats < gauges.size
@@ -68,7 +69,7 @@ pub fn best_build(
   best_of(try shortlist.choices, gauges, readings, terms)
 }
 
-fn Shortlist.new(game: Game, gauges: [Term], case: Case) -> Shortlist {
+fn Shortlist.new(game: Game, gauges: [Gauge], case: Case) -> Shortlist {
   claim result.is_complete(game, case)
 
   var frontier = Frontier(game, gauges, case)
@@ -88,7 +89,7 @@ fn Shortlist.new(game: Game, gauges: [Term], case: Case) -> Shortlist {
   Shortlist { gauges, choices: take frontier.choices }
 }
 
-fn best_of(choices: [Choice], gauges: [Term], readings: [Reading], terms: [Term]) -> Prospect {
+fn best_of(choices: [Choice], gauges: [Gauge], readings: [Reading], terms: [Term]) -> Prospect {
   proved require are_readings(readings, gauges, terms)
   claim every build: List<Size> {
     if result is :no_profit
@@ -110,10 +111,10 @@ fn best_of(choices: [Choice], gauges: [Term], readings: [Reading], terms: [Term]
 }
 
 // Turns the gauges' totals into the terms'.
-fn read_off(totals: [Integer], gauges: [Term], readings: [Reading], terms: [Term]) -> Totals {
+fn read_off(totals: [Integer], gauges: [Gauge], readings: [Reading], terms: [Term]) -> Totals {
   proved require are_readings(readings, gauges, terms)
   claim every build: List<Size> {
-    if is_bound(totals, gauges, build) { is_bound(result, terms, build) }
+    if is_bound(totals, gauges, build) { caps_terms(result, terms, build) }
   }
 
   List.filled_by(terms.size, at => {
@@ -122,10 +123,10 @@ fn read_off(totals: [Integer], gauges: [Term], readings: [Reading], terms: [Term
 }
 
 // Terms that perks change alike share their gauges, so it doesn't matter how many an action has.
-fn gauges_of(terms: [Term]) -> (List<Term>, List<Reading>) {
+fn gauges_of(terms: [Term]) -> (List<Gauge>, List<Reading>) {
   claim are_readings(result.1, result.0, terms)
 
-  var gauges = List<Term>(), readings = List<Reading>()
+  var gauges = List<Gauge>(), readings = List<Reading>()
   for term in terms {
     (shares, flats) = taken_apart(term)
     readings.push(Reading { shares: place(edit gauges, shares), flats: place(edit gauges, flats) })
@@ -134,7 +135,7 @@ fn gauges_of(terms: [Term]) -> (List<Term>, List<Reading>) {
   (gauges, readings)
 }
 
-fn place(edit gauges: List<Term>, take wanted: Term) -> Size {
+fn place(edit gauges: List<Gauge>, take wanted: Gauge) -> Size {
   claim (old gauges).is_prefix_of(gauges) and result < gauges.size and gauges[result] == old wanted
 
   if gauges.find(wanted) is some(at) { return at }
@@ -142,7 +143,7 @@ fn place(edit gauges: List<Term>, take wanted: Term) -> Size {
   gauges.size - 1
 }
 
-fn taken_apart(term: Term) -> (Term, Term) {
+fn taken_apart(term: Term) -> (Gauge, Gauge) {
   claim measures(result.0, result.1, term)
 
   base = term.amount.base
@@ -162,10 +163,6 @@ fn taken_apart(term: Term) -> (Term, Term) {
     }
   }
 
-  (gauge(shares, term), gauge(flats, term))
-}
-
-fn gauge(take changes: List<Change>, term: Term) -> Term {
-  one = Integer.from_int(1)
-  Term { amount: Amount { item: 0, base: one, changes }, value: one, direction: term.direction }
+  direction = term.direction
+  (Gauge { changes: shares, direction }, Gauge { changes: flats, direction })
 }

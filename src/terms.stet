@@ -1,24 +1,22 @@
-// An action's profit as a sum of terms, and the totals that some perks add to those.
+// An action's profit as a sum of terms, and a bound on it from what some perks add to each.
 import big { Integer }
-import ./bounds { Direction, change_bound }
-import ./cases { Case }
-import ./game { Action, Amount, Game, exact_change, total_change }
+import ./bounds { Direction }
+import ./game { Action, Amount, exact_change }
+import ./gauges { Gauge }
 import ./prospects { are_positive, exact_profit, exact_worth }
 
-// One of an action's amounts. The direction is 1 for a yield and -1 for a cost.
-pub data Term { amount: Amount, value: Integer, direction: Direction }
-
-// What some perks add to each term's amount, in millionths.
-pub type Totals = List<Integer>
+// One of an action's amounts, what its item is worth, and which way the player wants it to go.
+pub data Term { amount: read Amount, value: Integer, direction: Direction }
 
 pub spec fn terms_profit(terms: [Term], build: [Size]) -> Int {
-  terms.sum(term => term.direction * term.value.value() * term.amount.exact(build))
+  terms.sum(term => term.direction.sign * term.value.value() * term.amount.exact(build))
 }
 
 // The build does no better for the player than these totals, on any term.
-pub spec fn is_bound(totals: [Integer], terms: [Term], build: [Size]) -> Bool {
+pub spec fn caps_terms(totals: [Integer], terms: [Term], build: [Size]) -> Bool {
   totals.size >= terms.size and every at, term in terms {
-    term.direction * exact_change(term.amount.changes, build) <= term.direction * totals[at].value()
+    term.direction.sign * exact_change(term.amount.changes, build)
+      <= term.direction.sign * totals[at].value()
   }
 }
 
@@ -31,7 +29,7 @@ pub fn terms_of(action: Action, values: [Integer]) -> List<Term> {
     terms_profit(result, build) == exact_profit(action, values, build)
   }
 
-  side_terms(action.yields, values, 1) + side_terms(action.costs, values, -1)
+  side_terms(action.yields, values, :up) + side_terms(action.costs, values, :down)
 }
 
 fn side_terms(amounts: [Amount], values: [Integer], direction: Direction) -> List<Term> {
@@ -40,7 +38,7 @@ fn side_terms(amounts: [Amount], values: [Integer], direction: Direction) -> Lis
   }
 
   claim every build: List<Size> {
-    terms_profit(result, build) == direction * exact_worth(amounts, values, build)
+    terms_profit(result, build) == direction.sign * exact_worth(amounts, values, build)
   }
 
   var terms = List<Term>()
@@ -51,9 +49,10 @@ fn side_terms(amounts: [Amount], values: [Integer], direction: Direction) -> Lis
   terms
 }
 
+// Returns the profit once these millionths are added to the terms' amounts.
 pub fn profit_at(terms: [Term], totals: [Integer]) -> Integer {
   claim every build: List<Size> {
-    if is_bound(totals, terms, build) and (every term in terms { term.value.value() > 0 }) {
+    if caps_terms(totals, terms, build) and (every term in terms { term.value.value() > 0 }) {
       terms_profit(terms, build) <= result.value()
     }
   }
@@ -61,62 +60,27 @@ pub fn profit_at(terms: [Term], totals: [Integer]) -> Integer {
   var profit = Integer.from_int(0)
   for at, term in terms {
     invariant every build: List<Size> {
-      if is_bound(totals, terms, build) and (every each in terms { each.value.value() > 0 }) {
+      if caps_terms(totals, terms, build) and (every each in terms { each.value.value() > 0 }) {
         terms_profit(terms[..at], build) <= profit.value()
       }
     }
 
     worth = term.value.mul(term.amount.plus(totals[at]))
-    profit = if term.direction > 0 { profit.add(worth) } else { profit.sub(worth) }
+    profit = if term.direction is :up { profit.add(worth) } else { profit.sub(worth) }
   }
 
   profit
 }
 
-// Returns the most that a build in the case could do for each term by itself.
-pub fn best_totals(game: Game, terms: [Term], case: Case) -> Totals {
-  claim every build: List<Size> {
-    if case.covers(game, build) { is_bound(result, terms, build) }
-  }
-
-  terms.map(term => change_bound(game, term.amount.changes, case, term.direction))
-}
-
-pub fn totals_of(terms: [Term], build: [Size]) -> Totals {
-  claim is_bound(result, terms, build)
-
-  terms.map(term => total_change(term.amount.changes, build))
-}
-
-pub spec fn is_sum(sum: [Integer], these: [Integer], those: [Integer]) -> Bool {
-  sum.size == these.size and every at, total in sum {
-    at < those.size and total.value() == these[at].value() + those[at].value()
+// Each gauge shows all that perks add to its term.
+pub spec fn are_whole_gauges(gauges: [Gauge], terms: [Term]) -> Bool {
+  gauges.size == terms.size and every at, term in terms {
+    gauges[at].changes == term.amount.changes and gauges[at].direction == term.direction
   }
 }
 
-pub fn added(these: [Integer], those: [Integer]) -> Totals {
-  claim is_sum(result, these, those)
+pub fn whole_gauges(terms: [Term]) -> List<Gauge> {
+  claim are_whole_gauges(result, terms)
 
-  List.filled_by(these.size, at => these[at].add(those[at]))
-}
-
-// Each of the whole's perks is in just one of the two parts.
-pub spec fn is_split(whole: [Size], one: [Size], other: [Size]) -> Bool {
-  every perk: Size {
-    Int(whole.has(perk)) == Int(one.has(perk)) + Int(other.has(perk))
-  }
-}
-
-pub proof fn bounds_add(
-  sum: [Integer],
-  these: [Integer],
-  those: [Integer],
-  terms: [Term],
-  whole: [Size],
-  one: [Size],
-  other: [Size],
-) {
-  require is_sum(sum, these, those), is_split(whole, one, other)
-  require is_bound(these, terms, one), is_bound(those, terms, other)
-  claim is_bound(sum, terms, whole)
+  terms.map(term => Gauge { changes: term.amount.changes, direction: term.direction })
 }

@@ -5,8 +5,9 @@ import ./bounds { glance }
 import ./cases { Case, others }
 import ./choices { Frontier, among, max_choices, outside }
 import ./game { Action, Game }
+import ./gauges { Gauge, added, best_totals, bounds_add, is_bound }
 import ./prospects { Prospect, are_positive, never_profits }
-import ./terms { Term, added, best_totals, bounds_add, is_bound, profit_at, terms_of, terms_profit }
+import ./terms { Term, are_whole_gauges, profit_at, terms_of, terms_profit, whole_gauges }
 
 // Splits the case until it's plain whether the action can make a profit.
 pub fn search_alone(game: Game, action: Action, values: [Integer], case: Case) -> Prospect {
@@ -32,18 +33,19 @@ fn may_profit(game: Game, action: Action, values: [Integer], case: Case) -> Bool
   claim if not result { never_profits(game, action, values, case) }
 
   terms = terms_of(action, values)
-  var frontier = Frontier(game, terms, case)
+  gauges = whole_gauges(terms)
+  var frontier = Frontier(game, gauges, case)
   loop {
     // Whatever a profitable build has of the decided perks, some choice that's kept is as good.
     invariant every build: List<Size> {
       if are_positive(values) and case.covers(game, build) and terms_profit(terms, build) > 0 {
-        frontier.covers(game, terms, build)
+        frontier.covers(game, gauges, build)
       }
     }
 
     if frontier.waiting.is_empty() or frontier.choices.size > max_choices { return true }
-    frontier.advance(game, terms)
-    frontier = hopeful(game, terms, frontier)
+    frontier.advance(game, gauges)
+    frontier = hopeful(game, terms, gauges, frontier)
 
     // The first has a great yield. If it already pays, there's no need to look further.
     boldest = frontier.choices.first() else return false
@@ -54,32 +56,40 @@ fn may_profit(game: Game, action: Action, values: [Integer], case: Case) -> Bool
 }
 
 // Drops the choices that make no profit even with every bonus that's left, and no penalty.
-fn hopeful(game: Game, terms: [Term], take frontier: Frontier) -> Frontier {
+fn hopeful(game: Game, terms: [Term], gauges: [Gauge], take frontier: Frontier) -> Frontier {
+  proved require are_whole_gauges(gauges, terms)
   claim every build: List<Size> {
-    if (old frontier).covers(game, terms, build)
+    if (old frontier).covers(game, gauges, build)
         and terms_profit(terms, build) > 0
         and (every term in terms { term.value.value() > 0 }) {
-      result.covers(game, terms, build)
+      result.covers(game, gauges, build)
     }
   }
 
   Frontier { choices, waiting } = take frontier
   left = Case { skipped: others(game, waiting) }
-  hope = best_totals(game, terms, left)
+  hope = best_totals(game, gauges, left)
   prove every build: List<Size> {
-    if game.is_legal(build) { is_bound(hope, terms, among(build, waiting)) }
+    if game.is_legal(build) { is_bound(hope, gauges, among(build, waiting)) }
   } by {
     prove left.covers(game, among(build, waiting))
   }
 
-  kept = choices.filter(choice => is_hopeful(terms, choice.totals, hope, waiting))
+  kept = choices.filter(choice => is_hopeful(terms, gauges, choice.totals, hope, waiting))
   Frontier { choices: kept, waiting }
 }
 
-fn is_hopeful(terms: [Term], totals: [Integer], hope: [Integer], waiting: [Size]) -> Bool {
+fn is_hopeful(
+  terms: [Term],
+  gauges: [Gauge],
+  totals: [Integer],
+  hope: [Integer],
+  waiting: [Size],
+) -> Bool {
+  proved require are_whole_gauges(gauges, terms)
   claim every build: List<Size> {
-    if is_bound(totals, terms, outside(build, waiting))
-        and is_bound(hope, terms, among(build, waiting))
+    if is_bound(totals, gauges, outside(build, waiting))
+        and is_bound(hope, gauges, among(build, waiting))
         and terms_profit(terms, build) > 0
         and (every term in terms { term.value.value() > 0 }) {
       result
@@ -88,12 +98,12 @@ fn is_hopeful(terms: [Term], totals: [Integer], hope: [Integer], waiting: [Size]
 
   best = added(totals, hope)
   prove every build: List<Size> {
-    if is_bound(totals, terms, outside(build, waiting))
-        and is_bound(hope, terms, among(build, waiting)) {
-      is_bound(best, terms, build)
+    if is_bound(totals, gauges, outside(build, waiting))
+        and is_bound(hope, gauges, among(build, waiting)) {
+      is_bound(best, gauges, build)
     }
   } by {
-    bounds_add(best, totals, hope, terms, build, outside(build, waiting), among(build, waiting))
+    bounds_add(best, totals, hope, gauges, build, outside(build, waiting), among(build, waiting))
   }
 
   profit_at(terms, best).sign() > 0
