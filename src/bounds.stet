@@ -20,6 +20,9 @@ pub fn glance(game: Game, action: Action, values: [Integer], case: Case) -> Glan
   most_earned = worth_bound(game, action.yields, values, case, :up)
   least_spent = worth_bound(game, action.costs, values, case, :down)
   if most_earned.compare(least_spent) <= 0 { return :sure(:no_profit) }
+
+  // The bounds ignore quotas, so the build that would reach them may not be in the case. Any perk
+  // of a quota is worth deciding, since the quota goes away once enough of them are.
   if case.quotas.first() is some(quota) { return :doubtful(quota.perks[0]) }
 
   // Unless a helpful perk has a catch, taking them all reaches those bounds.

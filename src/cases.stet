@@ -1,17 +1,22 @@
 // Sets of builds, which the search splits until one table of values holds for each.
+//
+// A condition on perks is a Quota. It has one other shape: where a quota just says whether a build
+// has one perk, a Case or a choice's Rest (choices.stet) keeps that perk in a plain list. The
+// bounds look up every perk of every amount in those lists, and can make use of them, whereas a
+// count tells them nothing about any one perk. `Quota.decision` is the only place that tells the
+// two apart.
 import ./game { Game }
-
-// The builds that have every perk in `taken` and none in `skipped`, and meet every quota.
-pub data Case { taken: List<Size> = [], skipped: List<Size> = [], quotas: List<Quota> = [] }
 
 // How many of some perks a build has to have.
 pub data Quota { perks: List<Size>, least: Int, most: Int }
 
-// Splits builds into those that have at least this many of the perks, and those that have fewer.
-pub data Threshold { perks: List<Size>, least: Size }
-
-pub Case is Ordered
 pub Quota is Ordered
+
+// A quota with no upper limit. Its opposite is a quota too, so it can split a case in two.
+pub type Threshold = Quota where it.most == it.perks.size
+
+// The builds that have every perk in `taken` and none in `skipped`, and meet every quota.
+pub data Case { taken: List<Size> = [], skipped: List<Size> = [], quotas: List<Quota> = [] }
 
 pub spec fn exact_held(perks: [Size], build: [Size]) -> Int { perks.count(perk => build.has(perk)) }
 
@@ -35,9 +40,23 @@ pub fn held(perks: [Size], build: [Size]) -> Size { perks.count(perk => build.ha
 
 pub fn Quota.allows(self, build: [Size]) -> Bool { @least <= held(@perks, build) <= @most }
 
-pub fn Threshold.met(self) -> Quota { Quota { perks: @perks, least: @least, most: @perks.size } }
+// If the quota only says whether a build has one perk, returns that perk and whether it's taken.
+pub fn Quota.decision(self) -> (Size, Bool)? {
+  match @perks {
+    [perk] if @least > 0 => (perk, true)
+    [perk] if @most < 1 => (perk, false)
+    else => none
+  }
+}
 
-pub fn Threshold.missed(self) -> Quota { Quota { perks: @perks, least: 0, most: @least - 1 } }
+pub fn at_least(least: Size, perks: [Size]) -> Threshold {
+  Quota { perks, least, most: perks.size }
+}
+
+// Returns the quota that's met by just the builds that miss the threshold.
+pub fn opposite(threshold: Threshold) -> Quota {
+  Quota { perks: threshold.perks, least: 0, most: threshold.least - 1 }
+}
 
 // Returns the game's perks, apart from these.
 pub fn others(game: Game, perks: [Size]) -> List<Size> {
@@ -49,11 +68,14 @@ pub fn Case.only(game: Game, build: [Size]) -> Case {
   Case { taken: build, skipped: others(game, build) }
 }
 
-pub fn Case.taking(self, game: Game, perk: Size) -> Case {
-  Case { ..self, taken: @taken + [perk], skipped: @skipped + game.perks[perk].rivals }
+// Adds the perk to one of the lists. To take a perk is also to skip its rivals.
+fn Case.listing(self, game: Game, perk: Size, is_taken: Bool) -> Case {
+  if is_taken {
+    Case { ..self, taken: @taken + [perk], skipped: @skipped + game.perks[perk].rivals }
+  } else {
+    Case { ..self, skipped: @skipped + [perk] }
+  }
 }
-
-pub fn Case.skipping(self, perk: Size) -> Case { Case { ..self, skipped: @skipped + [perk] } }
 
 pub fn Case.is_open(self, perk: Size) -> Bool { not @taken.has(perk) and not @skipped.has(perk) }
 
@@ -63,10 +85,9 @@ pub fn Case.within(self, game: Game, quota: Quota) -> Case {
     if @covers(game, build) and quota.covers(build) { result.covers(game, build) }
   }
 
-  match quota.perks {
-    [perk] if quota.least > 0 => @taking(game, perk)
-    [perk] if quota.most < 1 => @skipping(perk)
-    else => Case { ..self, quotas: with_quota(@quotas, quota) }
+  match quota.decision() {
+    some((perk, is_taken)) => @listing(game, perk, is_taken)
+    none => Case { ..self, quotas: with_quota(@quotas, quota) }
   }
 }
 
@@ -83,7 +104,7 @@ pub fn with_quota(take quotas: List<Quota>, quota: Quota) -> List<Quota> {
 }
 
 // Returns the part of the case that has the perk, or the part that hasn't, or none if that's
-// plainly empty. Its quotas are about the other perks, and one that they can't break is left out.
+// plainly empty.
 pub fn Case.deciding(self, game: Game, perk: Size, is_taken: Bool) -> Case? {
   claim every build: List<Size> {
     if @covers(game, build) and build.has(perk) == is_taken {
@@ -92,15 +113,27 @@ pub fn Case.deciding(self, game: Game, perk: Size, is_taken: Bool) -> Case? {
   }
 
   if is_taken and @skipped.has(perk) { return none }
-  var quotas = List<Quota>()
-  for quota in @quotas {
-    rest = quota.without(perk, is_taken)
-    if rest.least > rest.most { return none }
-    if rest.least > 0 or rest.most < rest.perks.size { quotas.push(rest) }
+  quotas = try quotas_after(@quotas, perk, is_taken)
+  Case { taken: @taken, skipped: @skipped, quotas }.listing(game, perk, is_taken)
+}
+
+// Returns what the quotas ask of their other perks once this one is decided, or none if one can't
+// be met. One that can't be broken any more is left out, so none is left with no perks.
+pub fn quotas_after(quotas: [Quota], perk: Size, is_taken: Bool) -> List<Quota>? {
+  claim every build: List<Size> {
+    if meets_all(quotas, build) and build.has(perk) == is_taken {
+      result is some(left) and meets_all(left, build)
+    }
   }
 
-  part = Case { taken: @taken, skipped: @skipped, quotas }
-  if is_taken { part.taking(game, perk) } else { part.skipping(perk) }
+  var left = List<Quota>()
+  for quota in quotas {
+    rest = quota.without(perk, is_taken)
+    if rest.least > rest.most { return none }
+    if rest.least > 0 or rest.most < rest.perks.size { left.push(rest) }
+  }
+
+  left
 }
 
 // Returns what the quota asks of its other perks, once this one is decided.

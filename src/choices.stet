@@ -3,18 +3,21 @@
 // The perks are decided in turn, and each choice so far is kept with what it adds to some gauges.
 // Many choices add the same, or are beaten on every gauge by another that leaves the same perks
 // open, so few have to be kept.
-import ./cases { Case }
+import ./cases { Case, Quota, meets_all, quotas_after }
 import ./game { Game }
 import ./gauges { Gauge, Totals, added, best_totals, bounds_add, is_bound, totals_of }
 
 // If more choices than this are unbeaten, the caller has to go another way. That limits memory.
 pub const max_choices = 4096
 
-pub data Choice {
-  build: List<Size>,
-  totals: Totals,
-  rest: Case,  // what it asks of the perks that aren't decided yet
-}
+pub data Choice { build: List<Size>, totals: Totals, rest: Rest }
+
+// What a choice asks of the perks that are still waiting: the ones that it rules out, and what's
+// left of the case's quotas. It says nothing of the others, so choices with the same future are
+// equal in it.
+pub data Rest { barred: List<Size> = [], quotas: List<Quota> = [] }
+
+pub Rest is Ordered
 
 pub data Frontier { choices: List<Choice>, waiting: List<Size> }
 
@@ -22,6 +25,12 @@ pub spec fn among(build: [Size], perks: [Size]) -> [Size] { build.filter(perk =>
 
 pub spec fn outside(build: [Size], perks: [Size]) -> [Size] {
   build.filter(perk => not perks.has(perk))
+}
+
+spec fn Rest.covers(self, game: Game, build: [Size]) -> Bool {
+  game.is_legal(build)
+    and (every perk in @barred { not build.has(perk) })
+    and meets_all(@quotas, build)
 }
 
 // The choice is as good as the build's decided perks, and allows its others.
@@ -71,7 +80,8 @@ pub fn Frontier.new(game: Game, gauges: [Gauge], case: Case) -> Frontier {
   }
 
   totals = best_totals(game, gauges, settled)
-  choice = Choice { build: case.taken, totals, rest: bearing_on(case, waiting) }
+  rest = Rest { barred: waiting.filter(perk => case.skipped.has(perk)), quotas: case.quotas }
+  choice = Choice { build: case.taken, totals, rest }
   prove every build: List<Size> {
     if case.covers(game, build) { choice.stands_for(game, gauges, waiting, build) }
   } by {
@@ -81,9 +91,20 @@ pub fn Frontier.new(game: Game, gauges: [Gauge], case: Case) -> Frontier {
   Frontier { choices: [choice], waiting }
 }
 
-// Keeps just what matters to the waiting perks, so that choices with the same future are equal.
-fn bearing_on(case: Case, waiting: [Size]) -> Case {
-  Case { skipped: waiting.filter(perk => case.skipped.has(perk)), quotas: case.quotas }
+// Returns what's asked of the perks that still wait after this one, or none if it can't go this
+// way.
+fn Rest.deciding(self, game: Game, perk: Size, is_taken: Bool, waiting: [Size]) -> Rest? {
+  claim every build: List<Size> {
+    if @covers(game, build) and build.has(perk) == is_taken {
+      result is some(rest) and rest.covers(game, build)
+    }
+  }
+
+  if is_taken and @barred.has(perk) { return none }
+  quotas = try quotas_after(@quotas, perk, is_taken)
+  barred =
+    waiting.filter(other => @barred.has(other) or (is_taken and game.perks[perk].rivals.has(other)))
+  Rest { barred, quotas }
 }
 
 // Decides one more perk.
@@ -126,12 +147,8 @@ fn Frontier.deciding(
       }
     }
 
-    rest = choice.rest.deciding(game, perk, is_taken) else continue
-    next = Choice {
-      build: choice.build + gained,
-      totals: added(choice.totals, change),
-      rest: bearing_on(rest, waiting),
-    }
+    rest = choice.rest.deciding(game, perk, is_taken, waiting) else continue
+    next = Choice { build: choice.build + gained, totals: added(choice.totals, change), rest }
 
     prove every build: List<Size> {
       if choice.stands_for(game, gauges, @waiting, build) and build.has(perk) == is_taken {
@@ -160,7 +177,7 @@ fn Frontier.deciding(
 fn Frontier.next_perk(self, game: Game) -> Size {
   claim @waiting.has(result)
 
-  barred = Set.of(@choices.flat_map(choice => choice.rest.skipped))
+  barred = Set.of(@choices.flat_map(choice => choice.rest.barred))
   @waiting.filter(perk => barred.has(perk)).min_by(perk => {
     game.perks[perk].rivals.count(rival => not barred.has(rival) and @waiting.has(rival))
   }) else @waiting[0]

@@ -25,7 +25,7 @@ fn history(perks: Str) -> List<List<List<Size>>> {
 test "a choice is dropped if another yields as much and costs no more" {
   game = smithy("")
   choices = [[5, 9], [0, 0], [5, 7], [4, 8], [9, 9], [5, 7], [1, 0]].map(totals => {
-    Choice { build: [], totals: totals.map(Integer.from_int), rest: Case {} }
+    Choice { build: [], totals: totals.map(Integer.from_int), rest: Rest {} }
   })
 
   expect "{unbeaten(game, gauges_in(game), choices, []).map(choice => choice.totals)}"

@@ -4,7 +4,7 @@
 // counted, since it makes no difference to a trade which of them it has.
 import big { Integer }
 import ./bounds { perks_pushing }
-import ./cases { Case, Quota, Threshold, held }
+import ./cases { Case, Quota, Threshold, at_least, held, opposite }
 import ./game { Game, Side }
 import ./profit { Trade }
 
@@ -54,7 +54,7 @@ fn Dispute.disagreements(self, game: Game) -> List<Threshold> {
   for like_perks in Set.of(perks.map(perk => game.perks[perk].like_perks)).keys().sorted() {
     counts = Set.of(@uses.map(use => held(like_perks, use.trade.build))).keys().sorted()
     for at in 1..counts.size {
-      thresholds.push(Threshold { perks: like_perks, least: (counts[at - 1] + counts[at] + 1) / 2 })
+      thresholds.push(at_least((counts[at - 1] + counts[at] + 1) / 2, like_perks))
     }
   }
 
@@ -64,7 +64,7 @@ fn Dispute.disagreements(self, game: Game) -> List<Threshold> {
 // Estimates the share of its profit that the loop loses, in the half where it loses less. Returns
 // none if a half spoils no trade.
 fn Dispute.effect_of(self, game: Game, threshold: Threshold) -> F64? {
-  min(try @loss_within(game, threshold.met()), try @loss_within(game, threshold.missed()))
+  min(try @loss_within(game, threshold), try @loss_within(game, opposite(threshold)))
 }
 
 fn Dispute.loss_within(self, game: Game, quota: Quota) -> F64? {

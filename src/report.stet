@@ -1,7 +1,7 @@
 // Writes a verdict for a designer to read.
 import big { Integer }
 import unicode
-import ./cases { Quota, with_quota }
+import ./cases { Quota, with_quota, opposite }
 import ./exploit { Exploit }
 import ./fix { Mended }
 import ./game { Amount, Game }
@@ -168,17 +168,19 @@ fn tables_of(game: Game, valuation: Valuation, quotas: [Quota]) -> List<Table> {
       },
     ]
     :split(threshold, if_met, if_missed) => {
-      tables_of(game, if_missed, with_quota(copy quotas, threshold.missed()))
-        + tables_of(game, if_met, with_quota(copy quotas, threshold.met()))
+      tables_of(game, if_missed, with_quota(copy quotas, opposite(threshold)))
+        + tables_of(game, if_met, with_quota(copy quotas, threshold))
     }
   }
 }
 
 fn condition_text(game: Game, quota: Quota) -> Text {
-  match quota.perks.map(perk => game.perks[perk].name) {
-    [name] => if quota.least > 0 { "with {name}" } else { "without {name}" }
-    names => "with {quota.least} to {quota.most} of ({names.join(", ")})"
+  if quota.decision() is some((perk, is_taken)) {
+    return "{if is_taken { "with" } else { "without" }} {game.perks[perk].name}"
   }
+
+  names = quota.perks.map(perk => game.perks[perk].name)
+  "with {quota.least} to {quota.most} of ({names.join(", ")})"
 }
 
 fn Price.new(value: Integer, unit: Integer) -> Price {

@@ -1,5 +1,5 @@
 import ./audit
-import ./cases { Threshold }
+import ./cases { at_least }
 import ./notation
 import ./samples { count_outcomes, gem_market, having }
 import ./search
@@ -107,8 +107,8 @@ test "a heading counts like perks once, however often they were split" {
 
   table = Valuation.values([1, 5].map(Integer.from_int))
   valuation = Valuation.split(
-    Threshold { perks: [0, 2, 3], least: 1 },
-    :split(having(1), :split(Threshold { perks: [0, 2, 3], least: 3 }, table, table), table),
+    at_least(1, [0, 2, 3]),
+    :split(having(1), :split(at_least(3, [0, 2, 3]), table, table), table),
     table,
   )
 

@@ -1,6 +1,6 @@
 // Small games and helpers that the tests of several modules share.
 import big { Integer }
-import ./cases { Threshold }
+import ./cases { Threshold, at_least }
 import ./fix
 import ./game { Amount, Rounding }
 import ./notation
@@ -39,7 +39,7 @@ pub fn stack(count: Int, item: Size, rounding: Rounding = :down) -> Amount {
   Amount { item, base: Integer.from_int(count), rounding }
 }
 
-pub fn having(perk: Size) -> Threshold { Threshold { perks: [perk], least: 1 } }
+pub fn having(perk: Size) -> Threshold { at_least(1, [perk]) }
 
 // Returns the file that --print-fixed would print, or none if there's no fix.
 pub fn fixed(file: Str) -> Text? {

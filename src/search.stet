@@ -6,7 +6,7 @@
 // dispute, or on how many a player has of some like perks.
 import big { Integer }
 import random
-import ./cases { Case, Quota, Threshold }
+import ./cases { Case, Quota, Threshold, opposite }
 import ./disputes { Dispute, Use }
 import ./exploit { Exploit, Step, makes_loop, needs_each_perk }
 import ./game { Action, Game }
@@ -101,12 +101,12 @@ fn settle(game: Game, take branch: Branch, edit scout: Scout) -> Finding {
 
   if scout.look(game) is some(found) { return :looped(found) }
 
-  if_met = match take settle(game, branch.within(game, threshold.met()), edit scout) {
+  if_met = match take settle(game, branch.within(game, threshold), edit scout) {
     :looped(found) => return :looped(found)
     :valued(valuation) => valuation
   }
 
-  match take settle(game, branch.within(game, threshold.missed()), edit scout) {
+  match take settle(game, branch.within(game, opposite(threshold)), edit scout) {
     :looped(found) => :looped(found)
     :valued(if_missed) => :valued(:split(threshold, if_met, if_missed))
   }
@@ -133,9 +133,9 @@ fn descend(game: Game, take branch: Branch, odds: F64, edit rng: random.Rng) -> 
     :values(_) => none
     :disputed(threshold) => {
       half = if rng.chance(odds) {
-        branch.within(game, threshold.met())
+        branch.within(game, threshold)
       } else {
-        branch.within(game, threshold.missed())
+        branch.within(game, opposite(threshold))
       }
 
       descend(game, half, odds, edit rng)
@@ -161,8 +161,8 @@ pub fn Sweep.next_looping_build(edit self, game: Game) -> List<Size>? {
       :disputed(threshold) => {
         if @scout.look(game) is some(found) { return found.build }
         branch = @waiting.remove(@waiting.size - 1)
-        @waiting.push(branch.within(game, threshold.missed()))
-        @waiting.push(branch.within(game, threshold.met()))
+        @waiting.push(branch.within(game, opposite(threshold)))
+        @waiting.push(branch.within(game, threshold))
       }
     }
   }

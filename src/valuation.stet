@@ -1,6 +1,6 @@
 // The values that come with a clean verdict, and the check that they have to pass.
 import big { Integer }
-import ./cases { Case, Threshold, exact_held }
+import ./cases { Case, Threshold, exact_held, opposite }
 import ./exploit { Step, has_no_loop, is_loop }
 import ./game { Game }
 import ./profit { profitable_trades }
@@ -67,7 +67,7 @@ fn Valuation.holds_in(self, game: Game, case: Case) -> Bool {
       and values.all(value => value.sign() > 0)
       and profitable_trades(game, values, case).is_empty()
     :split(threshold, if_met, if_missed) => threshold.perks.all(perk => perk < game.perks.size)
-      and if_met.holds_in(game, case.within(game, threshold.met()))
-      and if_missed.holds_in(game, case.within(game, threshold.missed()))
+      and if_met.holds_in(game, case.within(game, threshold))
+      and if_missed.holds_in(game, case.within(game, opposite(threshold)))
   }
 }

@@ -1,3 +1,4 @@
+import ./cases { at_least }
 import ./notation
 import ./samples { gem_market, having }
 
@@ -33,7 +34,7 @@ test "values may depend on how many of some perks a player has" {
 
   // With n perks, a gem has to be worth 9 + n or 10 + n.
   (least, few, many) = (each(0..=4), each(9..=13), each(9..=13))
-  threshold = Threshold { perks: [0, 1, 2], least }
+  threshold = at_least(least, [0, 1, 2])
   expect Valuation.split(threshold, table_of([1, many]), table_of([1, few])).passes_check(game)
     == (least == 2 and few == 10 and many == 12)
 }
