@@ -1,8 +1,9 @@
 // Quick bounds on what perks can do for an action. They give each amount its best perks, as though
 // a player could have a perk's bonus without its penalty.
 import big { Integer }
+import ./amounts { Amount, Change, exact_change }
 import ./cases { Case }
-import ./game { Action, Amount, Change, Game, exact_change }
+import ./game { Action, Game }
 import ./prospects { Prospect, are_positive, exact_worth, never_profits }
 
 // Which way a number moves: an amount, what some amounts are worth, or an action's profit.

@@ -1,7 +1,8 @@
 // What a fix is, and the check that each one has to pass before it's printed.
 import big { Integer }
+import ./amounts { Amount }
 import ./exploit { Exploit }
-import ./game { Amount, Game, Place, Side }
+import ./game { Game, Place, Side }
 import ./limits { may_backfire }
 import ./multiples
 import ./notation

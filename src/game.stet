@@ -3,6 +3,7 @@
 // Items, actions and perks are referred to by their positions in the Game's lists. A *build* is a
 // list of the perks that a player has taken.
 import big { Integer }
+import ./amounts { Amount, Rounding }
 import ./multiples { Unit }
 
 pub data Game {
@@ -26,24 +27,6 @@ pub data Action {
   tools: List<Amount>,  // needed on top of the costs, but not used up
 }
 
-// How many of one item an action costs, yields or needs.
-pub data Amount {
-  item: Size,
-  base: Integer,
-  changes: List<Change> = [],
-  rounding: Rounding = :down,
-}
-
-// What a perk adds to an amount.
-pub data Change {
-  perk: Size,
-  bonus: Bonus,
-  millionths: Integer,  // of an item, which is what the bonus comes to at the amount's base
-}
-
-// What an effect such as "+2" or "-12.5%" adds to an amount.
-pub type Bonus = items(Integer) | millionths_of_base(Integer)
-
 pub table Side | default_rounding: Rounding {
   costs        | :up
   yields       | :down
@@ -57,31 +40,11 @@ pub data Place { action: Size, side: Side, at: Size }
 // written number.
 pub data Allowance { place: Place, line: Int, limit: Integer, unit: Unit }
 
-pub const million = 1_000_000
-
-// To round is to add `bias` millionths and then drop the fraction.
-pub table Rounding | bias: Int {
-  down             | 0
-  nearest          | 500_000
-  up               | 999_999
-}
-
 pub spec fn Game.is_legal(self, build: [Size]) -> Bool {
   every perk in build {
     perk < @perks.size and every rival in @perks[perk].rivals { not build.has(rival) }
   }
 }
-
-// The whole number of items that an amount comes to, once this many millionths are added to it.
-pub spec fn Amount.exact_plus(self, millionths: Int) -> Int {
-  max(0, (@base.value() * million + millionths + @rounding.bias).floor_div(million))
-}
-
-pub spec fn exact_change(changes: [Change], build: [Size]) -> Int {
-  changes.sum(change => if build.has(change.perk) { change.millionths.value() } else { 0 })
-}
-
-pub spec fn Amount.exact(self, build: [Size]) -> Int { @exact_plus(exact_change(@changes, build)) }
 
 pub spec fn exact_total(amounts: [Amount], item: Int, build: [Size]) -> Int {
   amounts.sum(amount => if amount.item == item { amount.exact(build) } else { 0 })
@@ -110,59 +73,6 @@ pub fn Action.amounts(self, side: Side) -> edit List<Amount> {
 
 pub fn Game.amount(self, place: Place) -> edit Amount {
   @actions[place.action].amounts(place.side)[place.at]
-}
-
-// Makes the amount what it would be if the file had this number.
-pub fn Amount.rebase(edit self, base: Integer) {
-  @base = base
-  for edit change in @changes { change.millionths = change.bonus.millionths(base) }
-}
-
-pub spec fn Bonus.exact(self, base: Int) -> Int {
-  match self {
-    :items(count) => count.value() * million
-    :millionths_of_base(share) => share.value() * base
-  }
-}
-
-pub fn Bonus.millionths(self, base: Integer) -> Integer {
-  claim result.value() == @exact(base.value())
-
-  match self {
-    :items(count) => count.mul_int(million)
-    :millionths_of_base(share) => share.mul(base)
-  }
-}
-
-pub fn Bonus.sign(self) -> Int {
-  match self {
-    :items(number) | :millionths_of_base(number) => number.sign()
-  }
-}
-
-pub fn Amount.plus(self, millionths: Integer) -> Integer {
-  claim result.value() == @exact_plus(millionths.value())
-
-  total = @base.mul_int(million).add(millionths).add_int(@rounding.bias)
-  whole = total.div_rem_floor(Integer.from_int(million)) else panic("a million isn't zero")
-  if whole.quotient.sign() < 0 { Integer.from_int(0) } else { whole.quotient }
-}
-
-pub fn total_change(changes: [Change], build: [Size]) -> Integer {
-  claim result.value() == exact_change(changes, build)
-
-  var millionths = Integer.from_int(0)
-  for change in changes {
-    if build.has(change.perk) { millionths = millionths.add(change.millionths) }
-  }
-
-  millionths
-}
-
-pub fn Amount.count(self, build: [Size]) -> Integer {
-  claim result.value() == @exact(build)
-
-  @plus(total_change(@changes, build))
 }
 
 fn total(amounts: [Amount], item: Size, build: [Size]) -> Integer {

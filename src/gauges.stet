@@ -1,8 +1,9 @@
 // What builds are compared on: a few totals that their perks add up to.
 import big { Integer }
+import ./amounts { Change, exact_change, total_change }
 import ./bounds { Direction, change_bound }
 import ./cases { Case }
-import ./game { Change, Game, exact_change, total_change }
+import ./game { Game }
 
 // One total: what each perk adds to it, and which way the player wants it to go.
 pub data Gauge { changes: List<Change>, direction: Direction }

@@ -1,6 +1,6 @@
 // How far a fix may move an amount, and when moving it further could help the player.
 import big { Integer }
-import ./game { Amount, Bonus, Change, million }
+import ./amounts { Amount, Bonus, Change, million }
 
 // Returns the furthest that a number may move, in whole steps, with this bonus as its limit.
 pub fn limit_of(bonus: Bonus, base: Integer) -> Integer {

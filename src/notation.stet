@@ -2,9 +2,8 @@
 //
 // Every name has to be declared, because a misspelled one would cut a loop in two and hide it.
 import big { Integer, Nat }
-import ./game {
-  Action, Allowance, Amount, Bonus, Change, Game, Perk, Place, Rounding, Side, million,
-}
+import ./amounts { Amount, Bonus, Rounding, million }
+import ./game { Action, Allowance, Game, Perk, Place, Side }
 import ./limits { limit_of }
 import ./multiples { Unit }
 import ./perk_groups
@@ -243,7 +242,7 @@ fn Reader.amounts(self, line: Line, written: Str, rounding: Rounding) -> List<Am
     base = whole_number(digits) else fail line.mistake(problem)
     item = @item(line, name)
     if amounts.any(amount => amount.item == item) { fail line.mistake("'{name}' is listed twice") }
-    amounts.push(Amount { item, base, rounding })
+    amounts.push(Amount(item, base, rounding))
   }
 
   amounts
@@ -256,15 +255,13 @@ fn Reader.read_perk(edit self, line: Line) {
 
   name = line.name(written)
   if @perk(name) is not none { fail line.mistake("there are two perks named '{name}'") }
+
+  perk = @game.perks.size
   for part in effects.split(';') {
     effect = @effect(line, part)
     places = @places(effect)
     if places.is_empty() { fail line.matches_nothing(part) }
-    for place in places {
-      edit amount = @game.amount(place)
-      millionths = effect.bonus.millionths(amount.base)
-      amount.changes.push(Change { perk: @game.perks.size, bonus: effect.bonus, millionths })
-    }
+    for place in places { @game.amount(place).add_bonus(perk, effect.bonus) }
   }
 
   @game.perks.push(Perk { name, rivals: [] })

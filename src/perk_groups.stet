@@ -1,6 +1,7 @@
 // Two passes that get a game ready for the search. Neither changes what any action does.
 import big { Integer }
-import ./game { Action, Amount, Bonus, Game, Place, Side }
+import ./amounts { Amount, Bonus }
+import ./game { Action, Game, Place, Side }
 
 // The two lists have the same items, and the same counts of them under every build.
 spec fn are_alike(these: [Amount], those: [Amount]) -> Bool {
@@ -37,7 +38,7 @@ pub fn group_rivals(edit game: Game) {
 fn sort_changes(edit amounts: List<Amount>, leaders: [Int]) {
   claim are_alike(amounts, old amounts)
 
-  for edit amount in amounts { amount.changes.sort_by(change => leaders[change.perk]) }
+  for edit amount in amounts { amount.sort_changes(leaders) }
 }
 
 // What all of a perk's effects add to one amount, whatever its base is.

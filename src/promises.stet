@@ -1,8 +1,9 @@
 // What the two verdicts mean for a player. Nothing here runs: these are proofs that the definitions
 // in exploit.stet and valuation.stet rule out what a designer fears.
 import big { Integer }
+import ./amounts { Amount }
 import ./exploit { Exploit, Step, exact_gain, is_loop, never_runs_short }
-import ./game { Action, Amount, Game, exact_total }
+import ./game { Action, Game, exact_total }
 import ./prospects { are_positive, exact_profit, exact_worth }
 import ./valuation { Valuation, shows_no_profit }
 

@@ -1,7 +1,8 @@
 // What it means for an action to make a profit. The code that finds out is led by profit.stet.
 import big { Integer }
+import ./amounts { Amount }
 import ./cases { Case }
-import ./game { Action, Amount, Game }
+import ./game { Action, Game }
 
 pub spec fn exact_worth(amounts: [Amount], values: [Integer], build: [Size]) -> Int {
   amounts.sum(amount => {

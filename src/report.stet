@@ -1,10 +1,11 @@
 // Writes a verdict for a designer to read.
 import big { Integer }
 import unicode
+import ./amounts { Amount }
 import ./cases { Quota, with_quota, opposite }
 import ./exploit { Exploit }
 import ./fix { Mended }
-import ./game { Amount, Game }
+import ./game { Game }
 import ./plan { money }
 import ./search { Verdict }
 import ./sparse { exact_quotient }

@@ -1,8 +1,8 @@
 // Small games and helpers that the tests of several modules share.
 import big { Integer }
+import ./amounts { Amount, Rounding }
 import ./cases { Threshold, at_least }
 import ./fix
-import ./game { Amount, Rounding }
 import ./notation
 
 // Three lines in which a gem is bought and sold at these prices, and then any other rules.
@@ -36,7 +36,7 @@ pub const ring_shop = """
 
 // An amount that no perk changes.
 pub fn stack(count: Int, item: Size, rounding: Rounding = :down) -> Amount {
-  Amount { item, base: Integer.from_int(count), rounding }
+  Amount(item, Integer.from_int(count), rounding)
 }
 
 pub fn having(perk: Size) -> Threshold { at_least(1, [perk]) }

@@ -3,9 +3,10 @@
 // What perks add to an amount is a share of its base, and some whole items. A build that's beaten
 // on both is beaten whatever the base is, and whatever the items are worth.
 import big { Integer }
+import ./amounts { Change, exact_change }
 import ./cases { Case }
 import ./choices { Choice, Frontier, max_choices }
-import ./game { Action, Change, Game, exact_change }
+import ./game { Action, Game }
 import ./gauges { Gauge, Totals, is_bound }
 import ./prospects { Prospect, are_positive, never_profits }
 import ./terms { Term, caps_terms, profit_at, terms_of, terms_profit }
@@ -156,7 +157,6 @@ fn taken_apart(term: Term) -> (Gauge, Gauge) {
     }
 
     if change.bonus is :millionths_of_base(share) {
-      if share.mul(base) != change.millionths { panic("a change is kept up to date with its base") }
       shares.push(Change { ..change, millionths: share })
     } else {
       flats.push(change)

@@ -1,7 +1,8 @@
 // An action's profit as a sum of terms, and a bound on it from what some perks add to each.
 import big { Integer }
+import ./amounts { Amount, exact_change }
 import ./bounds { Direction }
-import ./game { Action, Amount, exact_change }
+import ./game { Action }
 import ./gauges { Gauge }
 import ./prospects { are_positive, exact_profit, exact_worth }
 
