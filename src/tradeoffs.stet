@@ -86,9 +86,9 @@ fn is_hopeful(
   hope: [Integer],
   waiting: [Size],
 ) -> Bool {
-  proved require are_whole_gauges(gauges, terms)
   claim every build: List<Size> {
-    if is_bound(totals, gauges, outside(build, waiting))
+    if are_whole_gauges(gauges, terms)
+        and is_bound(totals, gauges, outside(build, waiting))
         and is_bound(hope, gauges, among(build, waiting))
         and terms_profit(terms, build) > 0
         and (every term in terms { term.value.value() > 0 }) {
