@@ -69,26 +69,28 @@ pub fn Case.only(game: Game, build: [Size]) -> Case {
 }
 
 // Adds the perk to one of the lists. To take a perk is also to skip its rivals.
-fn Case.listing(self, game: Game, perk: Size, is_taken: Bool) -> Case {
+fn Case.listing(take self, game: Game, perk: Size, is_taken: Bool) -> Case {
   if is_taken {
-    Case { ..self, taken: @taken + [perk], skipped: @skipped + game.perks[perk].rivals }
+    @taken.push(perk)
+    @skipped.extend(game.perks[perk].rivals)
   } else {
-    Case { ..self, skipped: @skipped + [perk] }
+    @skipped.push(perk)
   }
+
+  self
 }
 
 pub fn Case.is_open(self, perk: Size) -> Bool { not @taken.has(perk) and not @skipped.has(perk) }
 
 // Returns the part of the case that meets the quota.
-pub fn Case.within(self, game: Game, quota: Quota) -> Case {
+pub fn Case.within(take self, game: Game, quota: Quota) -> Case {
   claim every build: List<Size> {
-    if @covers(game, build) and quota.covers(build) { result.covers(game, build) }
+    if (old self).covers(game, build) and quota.covers(build) { result.covers(game, build) }
   }
 
-  match quota.decision() {
-    some((perk, is_taken)) => @listing(game, perk, is_taken)
-    none => Case { ..self, quotas: with_quota(@quotas, quota) }
-  }
+  if quota.decision() is some((perk, is_taken)) { return @listing(game, perk, is_taken) }
+  @quotas = with_quota(@quotas, quota)
+  self
 }
 
 // Adds the quota, or narrows the one that's about the same perks.

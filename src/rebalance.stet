@@ -11,11 +11,13 @@
 import big { Integer }
 import random
 import ./bounds { perks_pushing }
+import ./branches { gains }
+import ./cases { Case }
 import ./game { Allowance, Game, Place }
 import ./multiples
-import ./search { Sweep, gains }
 import ./simplex { Solver }
 import ./sparse { Vector }
+import ./walk { Walk }
 
 pub type Rebalancer {
   written: Game,
@@ -39,9 +41,10 @@ pub fn Rebalancer.new(game: Game) -> Rebalancer {
 // Closes the loops in each case in turn, and returns false if there were none. An amount can get
 // some of its change back on the way, which may open a loop in a case that was already passed.
 pub fn Rebalancer.sweep(edit self) -> Bool {
-  var sweep = Sweep(@game), has_changed = false
-  while sweep.next_looping_build(@game) is some(build) {
-    for action in @close_loops(filled_out(@game, build, edit @rng)) { sweep.revise(action) }
+  var walk = Walk(@game, Case {}), has_changed = false
+  while not walk.is_finished() {
+    :looped(found) = walk.step(@game) else continue
+    for action in @close_loops(filled_out(@game, found.build, edit @rng)) { walk.revise(action) }
     has_changed = true
   }
 
