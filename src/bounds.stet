@@ -29,9 +29,8 @@ pub fn glance(game: Game, action: Action, values: [Integer], case: Case) -> Glan
   // Unless a helpful perk has a catch, taking them all reaches those bounds.
   helpful = perks_pushing(action, :up).filter(perk => case.is_open(perk))
   harmful = perks_pushing(action, :down)
-  doubtful = helpful.first_where(perk => {
-    harmful.has(perk) or game.perks[perk].rivals.any(rival => helpful.has(rival))
-  }) else return :sure(:profit(case.taken + helpful))
+  doubtful = helpful.first_where(perk => { harmful.has(perk) or game.has_rival(perk, helpful) })
+    else return :sure(:profit(case.taken + helpful))
 
   :doubtful(doubtful)
 }

@@ -22,7 +22,7 @@ pub fn Dispute.joint_build(self, game: Game) -> List<Size>? {
       like_perks = game.perks[perk].like_perks
       if held(like_perks, build) >= held(like_perks, use.trade.build) { continue }
       spare = try ([perk] + like_perks).first_where(each => {
-        not build.has(each) and not @case.skipped.has(each) and not has_rival(game, each, build)
+        not build.has(each) and not @case.skipped.has(each) and not game.has_rival(each, build)
       })
 
       build.push(spare)
@@ -32,19 +32,32 @@ pub fn Dispute.joint_build(self, game: Game) -> List<Size>? {
   build.sorted()
 }
 
-fn has_rival(game: Game, perk: Size, build: [Size]) -> Bool {
-  game.perks[perk].rivals.any(rival => build.has(rival))
+// How good a split is. Each field only counts if those before it are equal.
+data Merit {
+  closed: F64,    // the share of the loop's profit that it takes away, up to all of it
+  breadth: Size,  // how much it bears on, which makes it likelier to close other loops too
+  share: F64,     // the share, with no upper limit
 }
 
-// Returns the split that comes closest to closing the loop in both halves. If several close it, the
-// one that bears on the most actions is the likeliest to close other loops too. The order of the
-// perks only breaks a tie.
+fn Merit.key(self) -> (F64, Size, F64) { (@closed, @breadth, @share) }
+
+// A split is idle if one half spoils no trade, as happens when the trades only differ over like
+// perks. It ranks as if it doubled the loop's profit. That's nearly always last, but an estimate
+// can be lower still, since the dispute's values needn't be positive.
+fn idle_merit(threshold: Threshold) -> Merit {
+  Merit { closed: -1.0, breadth: threshold.perks.size, share: 0.0 }
+}
+
+// Returns the split that comes closest to closing the loop in both halves. The order of the perks
+// only breaks a tie.
 pub fn Dispute.best_split(self, game: Game) -> Threshold {
-  @disagreements(game).max_by(threshold => match @effect_of(game, threshold) {
-    some(share) => (min(share, 1.0), reach(game, threshold.perks), share)
-    // If no split spoils a trade in both halves, the trades only differ over like perks.
-    none => (-1.0, threshold.perks.size, 0.0)
-  }) else panic("trades that agree on every count of like perks can all be played by one build")
+  @disagreements(game).max_by(threshold => @merit_of(game, threshold).key())
+    else panic("trades that agree on every count of like perks can all be played by one build")
+}
+
+fn Dispute.merit_of(self, game: Game, threshold: Threshold) -> Merit {
+  share = @effect_of(game, threshold) else return idle_merit(threshold)
+  Merit { closed: min(share, 1.0), breadth: reach(game, threshold.perks), share }
 }
 
 // Returns thresholds that some of the trades meet and some miss, so neither half is empty.
@@ -121,7 +134,7 @@ pub fn refit(game: Game, case: Case, trade: Trade, quota: Quota) -> Trade? {
 // Adds or drops perks to meet the quota. Where it has to, it drops their rivals too.
 fn nearest_build(game: Game, case: Case, take build: List<Size>, quota: Quota) -> List<Size> {
   var count = held(quota.perks, build)
-  for perk in quota.perks.sorted_by(each => has_rival(game, each, build)) {
+  for perk in quota.perks.sorted_by(each => game.has_rival(each, build)) {
     if count > quota.most and build.find(perk) is some(at) {
       _ = build.remove(at)
       count -= 1

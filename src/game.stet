@@ -64,7 +64,12 @@ pub spec fn Action.exact_gain(self, item: Int, build: [Size]) -> Int {
 pub fn Game.allows(self, build: [Size]) -> Bool {
   claim result == @is_legal(build)
 
-  build.all(perk => perk < @perks.size and not @perks[perk].rivals.any(rival => build.has(rival)))
+  build.all(perk => perk < @perks.size and not @has_rival(perk, build))
+}
+
+// Returns true if the build has a perk that excludes this one.
+pub fn Game.has_rival(self, perk: Size, build: [Size]) -> Bool {
+  @perks[perk].rivals.any(rival => build.has(rival))
 }
 
 pub fn Action.amounts(self, side: Side) -> edit List<Amount> {

@@ -57,9 +57,7 @@ fn filled_out(game: Game, take build: List<Size>, edit rng: random.Rng) -> List<
   var perks = List.filled_by(game.perks.size, perk => Size(perk))
   rng.shuffle(edit perks)
   for perk in perks {
-    if not harmful.has(perk) and not game.perks[perk].rivals.any(rival => build.has(rival)) {
-      build.push_unique(perk)
-    }
+    if not harmful.has(perk) and not game.has_rival(perk, build) { build.push_unique(perk) }
   }
 
   build

@@ -62,6 +62,23 @@ test "something for nothing is a loop, and nothing for nothing isn't" {
   expect summary(gem_market(10, 8) + "craft air: nothing -> nothing") == "clean 1"
 }
 
+// Ranking an idle split last of all would give this game 3 cases, which is as true, but another
+// report.
+test "an idle split outranks one that's estimated to more than double the loop's profit" {
+  expect summary("""
+    items gold, ore, bar, gem, pelt
+    sell ring: 59 pelt, 76 bar -> 17 gem, 197 ore
+    craft ring: 74 gem, 202 ore -> 59 pelt, 76 bar
+    perk A: craft costs -2.5%; sell costs -25%
+    perk B: craft costs -4.5%; sell costs -6.5%; craft yields +11%
+    perk C: sell yields +3 gem; sell costs -3%; sell yields +3
+    perk D: sell costs -8%; craft costs +6%
+    perk E: sell costs +13%; craft yields +24.5%
+    perk F: sell costs -16%; craft yields +3
+    """)
+    == "clean 6"
+}
+
 // A relic that a pair of rivals would trade at a profit together. Each such pair doubles the cases.
 fn dilemma(number: Int) -> List<Text> {
   [

@@ -67,7 +67,7 @@ fn Valuation.holds_in(self, game: Game, case: Case) -> Bool {
       and values.all(value => value.sign() > 0)
       and profitable_trades(game, values, case).is_empty()
     :split(threshold, if_met, if_missed) => threshold.perks.all(perk => perk < game.perks.size)
-      and if_met.holds_in(game, case.within(game, threshold))
-      and if_missed.holds_in(game, case.within(game, opposite(threshold)))
+      and if_met.holds_in(game, (copy case).within(game, threshold))
+      and if_missed.holds_in(game, (copy case).within(game, opposite(threshold)))
   }
 }
