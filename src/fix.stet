@@ -9,27 +9,47 @@ import ./notation
 import ./rebalance { Rebalancer }
 import ./search { Verdict }
 
-// A designer's file with new numbers, the game that it describes, and that game's verdict. That's
-// an exploit if no fix was found, and then every amount is at its limit.
-pub data Mended { file: List<u8>, game: Game, verdict: Verdict }
+pub type Outcome =
+  | already_clean
+  | fixed
+  | ruled_out  // No fix is within the limits.
+  | in_doubt   // None was found, but perks past -100% may let a smaller change do.
+
+// A designer's file with new numbers, the game that it describes, and that game's verdict.
+pub data Draft { file: List<u8>, game: Game, verdict: Verdict }
+
+// If no fix was found, the draft has every amount at its limit.
+pub data Mended { outcome: Outcome, draft: Draft }
 
 // Takes a file, and the game that was read from it.
 pub fn mend(file: [u8], game: Game) -> Mended {
-  claim result.game == notation.read(result.file) and result.verdict.is_true_of(result.game)
-  claim changes_only_as_allowed(game, result.game)
+  spec draft = result.draft
+  claim draft.game == notation.read(draft.file) and draft.verdict.is_true_of(draft.game)
+  claim changes_only_as_allowed(game, draft.game)
+  claim (result.outcome is :already_clean | :fixed) == (draft.verdict is :clean(_))
 
   as_written = with_numbers(file, game, game)
-  if as_written.verdict is :clean(_) { return as_written }
+  if as_written.verdict is :clean(_) {
+    return Mended { outcome: :already_clean, draft: as_written }
+  }
 
   var limited = copy game
   for allowance in game.allowances { limited.amount(allowance.place).rebase(allowance.limit) }
   at_limits = with_numbers(file, game, limited)
-  if at_limits.verdict is :exploit(_) { return at_limits }
+  if at_limits.verdict is :exploit(exploit) {
+    outcome: Outcome = if is_ruled_out(game, at_limits.game, exploit) {
+      :ruled_out
+    } else {
+      :in_doubt
+    }
+
+    return Mended { outcome, draft: at_limits }
+  }
 
   var rebalancer = Rebalancer(game)
   while rebalancer.sweep() {
     fixed = with_numbers(file, game, rebalancer.game)
-    if fixed.verdict is :clean(_) { return fixed }
+    if fixed.verdict is :clean(_) { return Mended { outcome: :fixed, draft: fixed } }
   }
 
   panic("a sweep finds a loop in a game that has one")
@@ -37,7 +57,7 @@ pub fn mend(file: [u8], game: Game) -> Mended {
 
 // Takes the exploit that's left with every amount at its limit. Its steps are a loop under any
 // smaller changes too, so there's no fix, unless its perks turn one of those changes around.
-pub fn is_ruled_out(original: Game, at_limits: Game, exploit: Exploit) -> Bool {
+fn is_ruled_out(original: Game, at_limits: Game, exploit: Exploit) -> Bool {
   not original.allowances.any(allowance => {
     amount = original.amount(allowance.place)
     allowance.limit != amount.base
@@ -47,14 +67,14 @@ pub fn is_ruled_out(original: Game, at_limits: Game, exploit: Exploit) -> Bool {
 }
 
 // The new file is read and judged afresh, so its verdict is the one that a plain run would give.
-fn with_numbers(file: [u8], original: Game, proposed: Game) -> Mended {
+fn with_numbers(file: [u8], original: Game, proposed: Game) -> Draft {
   claim result.game == notation.read(result.file) and result.verdict.is_true_of(result.game)
   claim changes_only_as_allowed(original, result.game)
 
   rewritten = notation.rewrite(file, proposed)
   game = notation.read(rewritten) catch _ { panic("only the file's numbers were changed") }
   if not passes_check(original, game) { panic("the fix that was found isn't allowed") }
-  Mended { file: rewritten, game, verdict: search.judge(game) }
+  Draft { file: rewritten, game, verdict: search.judge(game) }
 }
 
 // The games differ only in amounts that may be adjusted. Each new number is a multiple of its unit,

@@ -151,29 +151,30 @@ fn try_toy(toy: Toy, seed: u64) -> Text {
   (file, leeways) = (toy.written(seed), toy.leeways(seed))
   most = leeways.map(leeway => toy.choices(leeway).size - 1)
   game = notation.read(file)
-  mended = mend(file, game)
+  Mended { outcome, draft } = mend(file, game)
   steps = List.filled_by(game.allowances.size, at => {
-    number = mended.game.amount(game.allowances[at].place).base
+    number = draft.game.amount(game.allowances[at].place).base
     toy.choices(leeways[at]).find(number.to_int() else panic("too large for the model"))
       else panic("{number} isn't round, or is past its limit")
   })
 
   changed = with_changes(toy, leeways, steps)
-  expect mended.file.utf8() == changed.written(seed)
-  if is_clean(toy, seed) {
-    expect steps.sum() == 0 and mended.verdict is :clean(_)
+  expect draft.file.utf8() == changed.written(seed)
+  expect (outcome is :already_clean) == is_clean(toy, seed)
+  if outcome is :already_clean {
+    expect steps.sum() == 0 and draft.verdict is :clean(_)
     return "clean"
   }
 
-  expect is_clean(changed, seed) == (mended.verdict is :clean(_))
-  if mended.verdict is :exploit(_) { expect steps == most }
+  expect is_clean(changed, seed) == (draft.verdict is :clean(_))
+  if draft.verdict is :exploit(_) { expect steps == most }
   if leeways.any(leeway => toy.may_backfire(leeway)) { return "may backfire" }
 
   if choice_count(most) <= 40 {
     expect (first_fix(toy, seed, leeways, most) else most) == steps
   }
 
-  if mended.verdict is :exploit(_) { return "no fix" }
+  if draft.verdict is :exploit(_) { return "no fix" }
 
   // One step less leaves a loop, even with all that are given up earlier at their limits.
   for at, count in steps {

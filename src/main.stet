@@ -74,14 +74,14 @@ fn main() -> u8 {
 
   mended = fix.mend(input, game)
   if options.fix {
-    return finish(report.write_fix(game, mended), mended.verdict)
+    return finish(report.write_fix(game, mended), mended.draft.verdict)
   }
 
-  if mended.verdict is :exploit(exploit) {
-    return complain(:exploit, "no {report.why_no_fix(game, mended.game, exploit)}")
+  match mended.outcome {
+    :already_clean | :fixed => finish(mended.draft.file, mended.draft.verdict)
+    :ruled_out => complain(:exploit, "no fix is within the limits")
+    :in_doubt => complain(:exploit, "no fix was found, but a smaller change might do")
   }
-
-  finish(mended.file, mended.verdict)
 }
 
 fn finish(output: [u8], verdict: Verdict) -> u8 {

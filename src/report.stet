@@ -21,29 +21,17 @@ pub fn write(game: Game, verdict: Verdict) -> Text {
 }
 
 pub fn write_fix(original: Game, mended: Mended) -> Text {
-  proved require mended.verdict.is_true_of(mended.game)
+  proved require mended.draft.verdict.is_true_of(mended.draft.game)
 
-  verdict = write(mended.game, mended.verdict)
-  if mended.verdict is :exploit(exploit) {
-    reason = why_no_fix(original, mended.game, exploit)
-    return "No {reason}. With every amount at its limit:\n\n{verdict}"
+  at_limits = "With every amount at its limit:\n"
+  opening = match mended.outcome {
+    :already_clean => "No change is needed.\n"
+    :fixed => "Fix found.\n\n{changes_text(original, mended.draft.game)}"
+    :ruled_out => "No fix is within the limits. {at_limits}"
+    :in_doubt => "No fix was found, but a smaller change might do. {at_limits}"
   }
 
-  rows = changes_text(original, mended.game)
-  if rows.is_empty() {
-    "No change is needed.\n\n{verdict}"
-  } else {
-    "Fix found.\n\n{rows}\n{verdict}"
-  }
-}
-
-// Returns the rest of a sentence that begins with "no".
-pub fn why_no_fix(original: Game, at_limits: Game, exploit: Exploit) -> Str {
-  if fix.is_ruled_out(original, at_limits, exploit) {
-    "fix is within the limits"
-  } else {
-    "fix was found, but a smaller change might do"
-  }
+  "{opening}\n{write(mended.draft.game, mended.draft.verdict)}"
 }
 
 // Returns a row for each amount that differs, in the file's order.

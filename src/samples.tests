@@ -44,7 +44,7 @@ pub fn having(perk: Size) -> Threshold { at_least(1, [perk]) }
 // Returns the file that --print-fixed would print, or none if there's no fix.
 pub fn fixed(file: Str) -> Text? {
   mended = fix.mend(file, notation.read(file))
-  if mended.verdict is :clean(_) { mended.file.into_text() } else { none }
+  if mended.outcome is :already_clean | :fixed { mended.draft.file.into_text() } else { none }
 }
 
 // Tries this many seeds, and returns how often each outcome came up.
