@@ -1,6 +1,7 @@
 // What a fix is, and the check that each one has to pass before it's printed.
 import big { Integer }
 import ./amounts { Amount }
+import ./edits
 import ./exploit { Exploit }
 import ./game { Game, Place, Side }
 import ./limits { may_backfire }
@@ -71,7 +72,7 @@ fn with_numbers(file: [u8], original: Game, proposed: Game) -> Draft {
   claim result.game == notation.read(result.file) and result.verdict.is_true_of(result.game)
   claim changes_only_as_allowed(original, result.game)
 
-  rewritten = notation.rewrite(file, proposed)
+  rewritten = edits.rewrite(file, original, proposed)
   game = notation.read(rewritten) catch _ { panic("only the file's numbers were changed") }
   if not passes_check(original, game) { panic("the fix that was found isn't allowed") }
   Draft { file: rewritten, game, verdict: search.judge(game) }

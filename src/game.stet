@@ -35,10 +35,13 @@ pub table Side | default_rounding: Rounding {
 // Where one of the game's costs or yields is.
 pub data Place { action: Size, side: Side, at: Size }
 
-// An amount that a fix may change, the line that it's written on, and the furthest that it may go.
-// Any number that it's changed to is a multiple of the unit, and so is the limit, unless that's the
-// written number.
-pub data Allowance { place: Place, line: Int, limit: Integer, unit: Unit }
+// Where a number is written: its line, and the bytes of the file that its digits take up.
+pub data Span { line: Int, start: Size, end: Size }
+
+// An amount that a fix may change, where it's written, and the furthest that it may go. Any number
+// that it's changed to is a multiple of the unit, and so is the limit, unless that's the written
+// number.
+pub data Allowance { place: Place, span: Span, limit: Integer, unit: Unit }
 
 pub spec fn Game.is_legal(self, build: [Size]) -> Bool {
   every perk in build {

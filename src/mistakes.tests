@@ -1,6 +1,6 @@
 // A mistake is refused with its line number, and is never skipped.
 import tasks
-import ./game { Game }
+import ./game { Game, Span }
 import ./notation { Mistake }
 import ./toy { Toy }
 
@@ -136,7 +136,8 @@ const uses_of_a_name: List<Text> = [
   "items NAME\nbuy NAME: 1 NAME -> 9 NAME\nadjust buy NAME yields -7 NAME; multiples of 5",
 ]
 
-// Returns the game with its names left out, or none if it's refused.
+// Returns the game with its names left out, and the offsets that their lengths decide, or none if
+// it's refused.
 fn nameless(lines: Str) -> Game? {
   var game = notation.read("items gold\nsell junk: 2 gold -> 1 gold\n{lines}") catch _ {
     return none
@@ -145,6 +146,10 @@ fn nameless(lines: Str) -> Game? {
   for edit item in game.items { item.clear() }
   for edit action in game.actions { action.name.clear() }
   for edit perk in game.perks { perk.name.clear() }
+  for edit allowance in game.allowances {
+    allowance.span = Span { ..allowance.span, start: 0, end: 0 }
+  }
+
   game
 }
 

@@ -3,7 +3,7 @@
 // Every name has to be declared, because a misspelled one would cut a loop in two and hide it.
 import big { Integer, Nat }
 import ./amounts { Amount, Bonus, Rounding, million }
-import ./game { Action, Allowance, Game, Perk, Place, Side }
+import ./game { Action, Allowance, Game, Perk, Place, Side, Span }
 import ./limits { limit_of }
 import ./multiples { Unit }
 import ./perk_groups
@@ -11,7 +11,18 @@ import ./perk_groups
 pub data Mistake { line: Int?, message: Text }
 
 // A line with no comment, and with one space between its words.
-data Line { number: Int, text: Text }
+data Line {
+  number: Int,
+  kind: LineKind,
+  text: Text,
+  offsets: List<Size>,  // where each byte of the text is in the file
+}
+
+// The amounts on one side of an action, and where each one's number is written.
+data Listing { amounts: List<Amount> = [], spans: List<Span> = [] }
+
+// Where an action's numbers are written, for a fix to change them.
+data ActionSpans { costs: List<Span>, yields: List<Span> }
 
 // One thing that a perk does or a fix may do, such as "sell [weapons] yields +15% gold".
 data Effect { target: Text, tags: List<Text>, side: Side, bonus: Bonus, item: Size? }
@@ -21,14 +32,14 @@ type Reader {
   item_ids: Map<Text, Size> = Map(),
   tags: Set<Text> = Set.of(["craft", "buy", "sell", "salvage"]),
   action_tags: Map<Text, List<Text>> = Map(),  // by the action's name
-  action_lines: List<Int> = [],
+  action_spans: List<ActionSpans> = [],
   roundings: Map<Side, Rounding> = Map(),
 }
 
 pub fn read(input: [u8]) -> Game {
   claim if succeeds {
-    result.actions.size == lines_of(input).count(line => line.kind() is :action)
-      and result.perks.size == lines_of(input).count(line => line.kind() is :perk)
+    result.actions.size == lines_of(input).count(line => line.kind is :action)
+      and result.perks.size == lines_of(input).count(line => line.kind is :perk)
   }
 
   lines = lines_of(input)
@@ -43,47 +54,16 @@ pub fn read(input: [u8]) -> Game {
 
   if reader.game.items.is_empty() { fail Mistake { line: none, message: "there are no items" } }
 
-  if not lines.any(line => line.kind() is :adjust) { reader.allow_cheaper_sales() }
+  if not lines.any(line => line.kind is :adjust) { reader.allow_cheaper_sales() }
   perk_groups.group_rivals(edit reader.game)
   perk_groups.find_like_perks(edit reader.game)
   take reader.game
 }
 
-// Takes the file that the game was read from, and returns it with the numbers that the game's
-// adjustable amounts now have. Every other byte stays.
-pub fn rewrite(input: [u8], game: Game) -> List<u8> {
-  var lines = input.split('\n').map(line => concat([line]))
-  for allowance in game.allowances {
-    edit line = lines[allowance.line - 1]
-    (start, end) = find_number(line, allowance.place)
-    written = whole_number(line[start..end].utf8_lossy()) else panic("it was read as a number")
-    base = game.amount(allowance.place).base
-    if base != written { line = concat([line[..start], base.decimal(), line[end..]]) }
-  }
-
-  lines.join("\n")
-}
-
-const blanks = ascii_set(" \t")
-const decimal_digits = ascii_set("0123456789")
-
-// Returns where an amount's number starts and ends in its action's line. No name has any of the
-// marks that lead to it, and a comment can only come later.
-fn find_number(line: [u8], place: Place) -> (Int, Int) {
-  var at = after_mark(line, 0, ":")
-  if place.side is :yields { at = after_mark(line, at, "->") }
-  for _ in 0..place.at { at = after_mark(line, at, ",") }
-  start = line.skip(at, blanks)
-  (start, line.skip(start, decimal_digits))
-}
-
-fn after_mark(line: [u8], from: Int, mark: Str) -> Int {
-  from + (line[from..].find_bytes(mark) else panic("it was read as an action")) + mark.size
-}
-
 fn lines_of(input: [u8]) -> List<Line> {
-  var lines = List<Line>()
-  for index, bytes in (input.strip_prefix("\u{feff}") else input).split('\n').list() {
+  body = input.strip_prefix("\u{feff}") else input
+  var lines = List<Line>(), start = input.size - body.size
+  for index, bytes in body.split('\n').list() {
     number = index + 1
     written = (bytes.strip_suffix("\r") else bytes).utf8()
       else fail Mistake { line: number, message: "this line isn't UTF-8" }
@@ -93,24 +73,49 @@ fn lines_of(input: [u8]) -> List<Line> {
     }
 
     text = written.replace("\t", " ").cut_text(" # ").0.words().list().join(" ")
-    if not text.is_empty() and not text.starts_with("#") { lines.push(Line { number, text }) }
+    if not text.is_empty() and not text.starts_with("#") {
+      kind = LineKind.begun_by(text.cut(' ').0)
+      lines.push(Line { number, kind, text, offsets: offsets_of(text, input, start) })
+    }
+
+    start += bytes.size + 1
   }
 
   lines
+}
+
+// Finds each byte of a line's text in the file. The line has this start there, and the same bytes
+// in the same order, apart from its blanks.
+fn offsets_of(text: Str, input: [u8], start: Size) -> List<Size> {
+  var offsets = List.filled(text.size, start), at = start
+  for column, byte in text.bytes {
+    while byte != ' ' and input[at] != byte { at += 1 }
+    offsets[column] = at
+    at += 1
+  }
+
+  offsets
 }
 
 type LineKind = items | tags | round | action | perk | exclusive | adjust
 
 fn LineKind.begun_by(word: Str) -> LineKind { LineKind.from_name(word) else :action }
 
-fn Line.kind(self) -> LineKind { LineKind.begun_by(@text.cut(' ').0) }
-
 fn Line.after_keyword(self) -> Str { @text.cut(' ').1 else "" }
+
+// Returns where the word that has this column and size is in the file.
+fn Line.span(self, column: Size, size: Size) -> Span {
+  Span { line: @number, start: @offsets[column], end: @offsets[column] + size }
+}
 
 fn Line.mistake(self, message: Str) -> Mistake { Mistake { line: @number, message } }
 
 fn Line.matches_nothing(self, effect: Str) -> Mistake {
   @mistake("'{effect.trim()}' matches nothing that an action costs or yields")
+}
+
+fn Line.not_an_amount(self, part: Str) -> Mistake {
+  @mistake("expected a whole number and an item, such as '2 ore', but found '{part.trim()}'")
 }
 
 fn Line.name(self, written: Str) -> Text {
@@ -131,29 +136,29 @@ fn Line.names(self, written: Str) -> List<Text> {
 
 fn Reader.read_each(edit self, kind: LineKind, lines: [Line]) {
   claim if fails mistake {
-    any line in lines { line.kind() == kind and mistake.line == line.number }
+    any line in lines { line.kind == kind and mistake.line == line.number }
   }
 
   claim if succeeds {
     @game.actions.size
-        == (old @game.actions).size + lines.count(line => line.kind() == kind and kind is :action)
+        == (old @game.actions).size + lines.count(line => line.kind == kind and kind is :action)
       and @game.perks.size
-        == (old @game.perks).size + lines.count(line => line.kind() == kind and kind is :perk)
+        == (old @game.perks).size + lines.count(line => line.kind == kind and kind is :perk)
   }
 
   for line in lines {
-    if line.kind() == kind { @read_line(line) }
+    if line.kind == kind { @read_line(line) }
   }
 }
 
 fn Reader.read_line(edit self, line: Line) {
   claim if fails mistake { mistake.line == line.number }
   claim if succeeds {
-    @game.actions.size == (old @game.actions).size + Int(line.kind() is :action)
-      and @game.perks.size == (old @game.perks).size + Int(line.kind() is :perk)
+    @game.actions.size == (old @game.actions).size + Int(line.kind is :action)
+      and @game.perks.size == (old @game.perks).size + Int(line.kind is :perk)
   }
 
-  match line.kind() {
+  match line.kind {
     :items => for name in line.names(line.after_keyword()) {
       if @item_ids.has(name) { fail line.mistake("the item '{name}' is declared twice") }
       @item_ids[name] = @game.items.size
@@ -194,7 +199,7 @@ fn Reader.read_action(edit self, line: Line) {
   shape = "expected an action, such as 'craft ingot: 2 ore -> 1 ingot'"
   (heading, some(body)) = line.text.cut(':') else fail line.mistake(shape)
   (trade, clause) = body.cut(';')
-  (costs, some(yields)) = trade.cut_text("->") else fail line.mistake(shape)
+  (before, some(after)) = trade.cut_text("->") else fail line.mistake(shape)
   (name, tags) = @heading(line, heading)
   verb = name.cut(' ').0
   if LineKind.begun_by(verb) is not :action {
@@ -207,17 +212,29 @@ fn Reader.read_action(edit self, line: Line) {
 
   if @action_tags.has(name) { fail line.mistake("there are two actions named '{name}'") }
   @action_tags[name] = tags + [verb]
-  @action_lines.push(line.number)
 
-  tools = (clause else "needs nothing").trim().strip_prefix("needs ")
-    else fail line.mistake("expected tools after the ';', such as 'needs 1 hammer'")
+  tools_text = clause.map(text => {
+    text.trim().strip_prefix("needs ")
+      else fail line.mistake("expected tools after the ';', such as 'needs 1 hammer'")
+  })
+
+  costs_column = heading.size + ":".size
+  costs = @listing(line, before, costs_column, :costs)
+  yields = @listing(line, after, costs_column + before.size + "->".size, :yields)
+  tools = if tools_text is some(text) {
+    @listing(line, text, line.text.size - text.size, :costs)
+  } else {
+    Listing {}
+  }
 
   @game.actions.push(Action {
     name,
-    costs: @amounts(line, costs, @rounding(:costs)),
-    yields: @amounts(line, yields, @rounding(:yields)),
-    tools: @amounts(line, tools, @rounding(:costs)),
+    costs: take costs.amounts,
+    yields: take yields.amounts,
+    tools: take tools.amounts,
   })
+
+  @action_spans.push(ActionSpans { costs: take costs.spans, yields: take yields.spans })
 }
 
 // Reads "craft dagger [smithing, weapons]" as a name and its tags.
@@ -232,20 +249,25 @@ fn Reader.heading(self, line: Line, written: Str) -> (Text, List<Text>) {
   (line.name(name), tags)
 }
 
-// Reads "2 ingot, 1 strap" or "nothing".
-fn Reader.amounts(self, line: Line, written: Str, rounding: Rounding) -> List<Amount> {
-  var amounts = List<Amount>()
-  if written.trim() == "nothing" { return amounts }
+// Reads "2 ingot, 1 strap" or "nothing", which begins at this column of the line's text.
+fn Reader.listing(self, line: Line, written: Str, start: Size, side: Side) -> Listing {
+  var listing = Listing {}, column = start
+  if written.trim() == "nothing" { return listing }
   for part in written.split(',') {
-    problem = "expected a whole number and an item, such as '2 ore', but found '{part.trim()}'"
-    (digits, some(name)) = part.trim().cut(' ') else fail line.mistake(problem)
-    base = whole_number(digits) else fail line.mistake(problem)
+    (digits, some(name)) = part.trim().cut(' ') else fail line.not_an_amount(part)
+    base = whole_number(digits) else fail line.not_an_amount(part)
     item = @item(line, name)
-    if amounts.any(amount => amount.item == item) { fail line.mistake("'{name}' is listed twice") }
-    amounts.push(Amount(item, base, rounding))
+    if listing.amounts.any(amount => amount.item == item) {
+      fail line.mistake("'{name}' is listed twice")
+    }
+
+    listing.amounts.push(Amount(item, base, @rounding(side)))
+    indent = part.size - part.trim_start().size
+    listing.spans.push(line.span(column + indent, digits.size))
+    column += part.size + ",".size
   }
 
-  amounts
+  listing
 }
 
 // Reads "perk Haggler: sell yields +15% gold; buy costs -10%".
@@ -328,17 +350,22 @@ fn Reader.read_adjustment(edit self, line: Line) {
 
   places = @places(effect)
   if places.is_empty() { fail line.matches_nothing(written) }
-  unit = read_unit(ending else "multiples of 1") else fail line.mistake(
-    "expected only an ending such as 'multiples of 5' after the ';', "
-      + "with a whole number that's at least 1"
-  )
-
+  unit = if ending is some(text) { line.unit(text) } else { Integer.from_int(1) }
   @allow(places, effect.bonus, unit)
 }
 
 // Reads "multiples of 5".
-fn read_unit(ending: Str) -> Unit? {
-  Unit.of(try whole_number(try ending.trim().strip_prefix("multiples of ")))
+fn Line.unit(self, ending: Str) -> Unit {
+  if ending.trim().strip_prefix("multiples of ") is some(digits)
+      and whole_number(digits) is some(number)
+      and Unit.of(number) is some(unit) {
+    return unit
+  }
+
+  fail @mistake(
+    "expected only an ending such as 'multiples of 5' after the ';', "
+      + "with a whole number that's at least 1"
+  )
 }
 
 fn Reader.allow_cheaper_sales(edit self) {
@@ -354,8 +381,13 @@ fn Reader.allow(edit self, places: [Place], bonus: Bonus, unit: Unit) {
   for place in places {
     base = @game.amount(place).base
     limit = multiples.furthest(base, limit_of(bonus, base), unit)
-    @game.allowances.push(Allowance { place, line: @action_lines[place.action], limit, unit })
+    @game.allowances.push(Allowance { place, span: @span(place), limit, unit })
   }
+}
+
+fn Reader.span(self, place: Place) -> Span {
+  spans = @action_spans[place.action]
+  if place.side is :costs { spans.costs[place.at] } else { spans.yields[place.at] }
 }
 
 // Reads "exclusive Haggler, Fence, Smuggler". A player may have at most one of them.

@@ -192,7 +192,7 @@ test "a drawn game is read as the model means it" (seed: u64) {
 // Returns each amount of the axe dealer's that a fix may change, by rank, as its line and its
 // limit.
 fn limits_with(lines: Str) -> Text {
-  read(axe_dealer + lines).allowances.map(each => "{each.line}: {each.limit}").join(", ")
+  read(axe_dealer + lines).allowances.map(each => "{each.span.line}: {each.limit}").join(", ")
 }
 
 test "with no 'adjust' line, whatever a sale yields may fall to zero" {
@@ -256,34 +256,11 @@ test "a drawn game's 'adjust' lines are read as the model means them" (seed: u64
   scale = each(1, 1_000_000)
   model = each(Toy.adjustable(seed, scale), Toy.with_endings(seed, scale))
   game = read(model.written(seed))
-  expect game.allowances.map(it => "{it.line} {it.place.side} {it.place.at} {it.limit} {it.unit}")
-    == model.leeways(seed).map(it => "{it.line} {it.side} {it.at} {it.limit} {it.unit}")
+  expect game.allowances.map(
+    it => "{it.span.line} {it.place.side} {it.place.at} {it.limit} {it.unit}"
+  ) == model.leeways(seed).map(it => "{it.line} {it.side} {it.at} {it.limit} {it.unit}")
 
   // They change nothing else.
   without = read(model.written(seed).replace("adjust", "#"))
   expect game == Game { ..without, allowances: game.allowances }
-}
-
-fn at_limits(take game: Game) -> Game {
-  for allowance in copy game.allowances { game.amount(allowance.place).rebase(allowance.limit) }
-  game
-}
-
-test "a file is rewritten with nothing changed but its numbers" {
-  rules = "\r\nitems a-, 7, >b\nadjust sell yields -1 7\nadjust sell costs +991 >b\n\n"
-  before = "\u{feff}sell 7 [buy, craft]:007 a-,\t09  >b->010 a- , 010 7;needs 10 7 # -> 1, 10 7"
-  after = "\u{feff}sell 7 [buy, craft]:007 a-,\t1000  >b->010 a- , 9 7;needs 10 7 # -> 1, 10 7"
-  game = read(before + rules)
-  expect rewrite(before + rules, game).into_text() == before + rules
-  expect rewrite(before + rules, at_limits(game)).into_text() == after + rules
-}
-
-test "a drawn game with new numbers is the one that its rewritten file has" (seed: u64) {
-  var model = Toy.adjustable(seed, each(1, 1_000_000))
-  file = model.written(seed)
-  for leeway in model.leeways(seed) { model.number(leeway) = leeway.limit }
-
-  changed = at_limits(read(file))
-  expect rewrite(file, changed).into_text() == model.written(seed)
-  expect changed.actions == read(model.written(seed)).actions
 }

@@ -3,6 +3,7 @@ import big { Integer }
 import unicode
 import ./amounts { Amount }
 import ./cases { Quota, with_quota, opposite }
+import ./edits
 import ./exploit { Exploit }
 import ./fix { Mended }
 import ./game { Game }
@@ -37,15 +38,12 @@ pub fn write_fix(original: Game, mended: Mended) -> Text {
 // Returns a row for each amount that differs, in the file's order.
 fn changes_text(original: Game, mended: Game) -> Text {
   var text = ""
-  for allowance in original.allowances.sorted_by(
-    each => (each.line, each.place.side is :yields, each.place.at)
-  ) {
+  for allowance in edits.changed(original, mended) {
     place = allowance.place
     (was, now) = (original.amount(place).base, mended.amount(place).base)
-    if now == was { continue }
     action = original.actions[place.action].name
     item = original.items[original.amount(place).item]
-    text.add("line {allowance.line}: {action} {place.side.name} {now} {item}, was {was}\n")
+    text.add("line {allowance.span.line}: {action} {place.side.name} {now} {item}, was {was}\n")
   }
 
   text
