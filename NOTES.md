@@ -33,7 +33,7 @@ None.
 
 ### Verdicts
 
-- An exploit isn't always the shortest or the most profitable, and what it gains needn't be money. The order of its steps aims to need only money and tools at the start.
+- An exploit isn't always the shortest or the most profitable. It may have steps that only spend its profit, and what it gains needn't be money. The order of its steps aims to need only money and tools at the start.
 - If an exploit's only perk is named `none`, the report says `Perks: none [the perk with that name]`.
 - The values are one proof among many, and aren't suggested prices. So are the cases: the order of the lines may decide between equally good ways to split them, such as which of two rivals a heading names.
 - Two perks have the same effects if they match the same amounts, and add the same percentage and the same whole items to each, whatever their rivals are. So an extra effect that comes to nothing, such as `buy yields +0`, sets a perk apart if it matches an amount that the other perk doesn't. A heading that counts like perks lists them all, and never names one of them alone.

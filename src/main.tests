@@ -1,7 +1,7 @@
 // These tests run the real main on a simulated machine, for its command line and its refusals.
 // What it prints for a valid game is in plain_runs.tests, fix_runs.tests and round_fix_runs.tests.
 import server/scenarios { CommandResult, run_command, start_command }
-import ./samples { gem_market, jeweler }
+import ./samples { gem_market, jeweler, ring_shop }
 
 pub fn with_tool(scene: fn()) {
   scenarios.run(main, autostart: false, files: [("jeweler.txt", jeweler)], scene)
@@ -16,6 +16,21 @@ test "the sample in --help can be run" with scenarios {
     expect sample.size == 11
     expect run_command("", input: sample.join("\n")).stdout.starts_with("Exploit found.")
     expect run_command("--fix", input: sample.join("\n")).stdout.starts_with("Fix found.")
+  })
+}
+
+const readme: [u8] = embed "../README.md"
+
+fn is_shown_in_readme(text: Str) -> Bool {
+  block = text.lines().map(line => if line.is_empty() { "\n" } else { "    {line}\n" }).join("")
+  readme.contains("\n\n{block}\n")
+}
+
+test "README.md shows its first game, and what the tool prints for it" with scenarios {
+  with_tool(() => {
+    expect is_shown_in_readme(ring_shop)
+    expect is_shown_in_readme(run_command(each("", "--fix"), input: ring_shop).stdout)
+    expect is_shown_in_readme(run_command("", input: ring_shop + "exclusive Haggler, Miser").stdout)
   })
 }
 

@@ -18,7 +18,7 @@ spec fn does_the_same(action: Action, other: Action) -> Bool {
     and action.tools == other.tools
 }
 
-// Puts the changes of perks that exclude each other side by side, which lets src/profit.stet bound
+// Puts the changes of perks that exclude each other side by side, which lets bounds.stet bound
 // them tightly.
 pub fn group_rivals(edit game: Game) {
   // The verdict is checked against the game that this leaves, so it has to be the same game.

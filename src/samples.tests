@@ -19,20 +19,10 @@ pub const jeweler = """
 
   """
 
-// A game like that with two perks, which make a loop together.
-pub const ring_shop = """
-  items gold, ore, ring, anvil
-  tags jewelry
+const ring_shop_file: [u8] = embed "../examples/ring_shop.txt"
 
-  buy ore: 9 gold -> 2 ore
-  craft ring [jewelry]: 3 ore -> 1 ring; needs 1 anvil
-  sell ring [jewelry]: 1 ring -> 12 gold
-  salvage ring: 1 ring -> 1 ore, 2 gold
-
-  perk Haggler: sell [jewelry] yields +10% gold
-  perk Miser: buy costs -1
-
-  """
+// README.md's first game, whose two perks make a loop together.
+pub const ring_shop: Text = ring_shop_file.utf8_lossy()
 
 // An amount that no perk changes.
 pub fn stack(count: Int, item: Size, rounding: Rounding = :down) -> Amount {
