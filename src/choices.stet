@@ -140,6 +140,7 @@ fn Frontier.deciding(
   change = totals_of(gauges, gained)
   var decided = List<Choice>()
   for at, choice in @choices {
+    // A build that an earlier choice stood for, and that goes this way, still has a stand-in.
     invariant every build: List<Size> {
       if has_stand_in(@choices[..at], game, gauges, @waiting, build)
           and build.has(perk) == is_taken {
