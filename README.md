@@ -197,7 +197,7 @@ An answer has to pass a check before it's printed, or the program stops with a p
 
 ## Speed
 
-Most games are quick. One with 400 items, 1,200 actions and 40 perks takes about a tenth of a second, and one with 3,000 items takes a few seconds. A fix of a hundred changes among 300 items takes a second or two if the game has few perks, and three hundred changes among 3,000 items take about 20 seconds.
+Most games are quick. One with 400 items, 1,200 actions and 40 perks takes about a tenth of a second, and one with 3,000 items takes a few seconds. A fix of a hundred changes among 300 items takes a second or two if the game has few perks, and three hundred changes among 3,000 items take from 20 seconds to over a minute.
 
 Skill trees with dozens of perks take a few seconds at most, even to fix and in any order of their lines, if they're made of like choices, small separate groups of rivals, or ranks of one perk. A perk with n ranks makes at most n + 1 cases by itself.
 
